@@ -1,0 +1,23 @@
+fn divided(text: Str) -> Text { clusters(text).join("/") }
+
+test "a variant marker or an accent stays with its character" {
+  expect divided("葛\u{E0100}城") == "葛\u{E0100}/城"
+  expect divided("神\u{FE00}か\u{309A}ｶﾞ") == "神\u{FE00}/か\u{309A}/ｶﾞ"
+}
+
+test "a Western word or number is one cluster" {
+  expect divided("第12回Dvořák 3.14!?") == "第/12/回/Dvořák/ /3.14!?"
+  expect divided("ＮＨＫ") == "Ｎ/Ｈ/Ｋ"
+}
+
+test "a long dash, leader or repeat mark is one cluster" {
+  expect divided("あ――……いろ〳〵") == "あ/――/……/い/ろ/〳〵"
+}
+
+test "clusters rejoin to the text, and none is empty" (text: Text) {
+  expect clusters(text).join("") == text
+  expect clusters(text).all(cluster => not cluster.is_empty())
+}
+
+expect "漢々〆〇ヶ𠮷\u{FA11}\u{E000}".char_list().all(is_kanji)
+expect not "あアー。A１".char_list().any(is_kanji)
