@@ -1,0 +1,77 @@
+// The passage's text, with a slash at each place where it may be divided.
+fn safe_places(text: Str) -> Text {
+  var marked = copy text
+  for unit in reverse parse(text).units {
+    if unit.start > 0 { marked.insert(unit.start, "/") }
+  }
+
+  marked
+}
+
+fn spans(text: Str) -> List<Span> { parse(text).units.map(unit => unit.span) }
+
+test "ruby takes the whole run of kanji before it" {
+  expect safe_places("私は佐々木《ささき》です") == "私/は/佐々木《ささき》/で/す"
+  expect safe_places("葛\u{E0100}城《かつらぎ》市") == "葛\u{E0100}城《かつらぎ》/市"
+  expect safe_places("山《やま》田《だ》") == "山《やま》/田《だ》"
+  expect spans("𠮷田《よしだ》") == [Span { text: "𠮷田", ruby: "よしだ" }]
+}
+
+test "a bar says where the base begins" {
+  expect safe_places("新｜東京タワー《たわー》へ") == "新/｜東京タワー《たわー》/へ"
+  expect spans("｜New York《紐育》") == [Span { text: "New York", ruby: "紐育" }]
+}
+
+test "a bar makes the next sign plain" {
+  expect safe_places("｜｜本｜《題》") == "｜｜/本/｜《/題/》"
+  expect spans("｜｜｜《").map(span => span.text) == ["｜", "《"]
+}
+
+test "doubtful notation is refused, with its place" {
+  expect parse("あ《a》") fails BadNotation { at: 3, problem: :no_base }
+  expect parse("山《やま》《さん》") fails BadNotation { at: 15, problem: :no_base }
+  expect parse("あ｜山") fails BadNotation { at: 3, problem: :no_ruby }
+  expect parse("｜山\n田《だ》") fails BadNotation { at: 0, problem: :no_ruby }
+  expect parse("山《やま") fails BadNotation { at: 3, problem: :unclosed_ruby }
+  expect parse("山《や\r\nま》") fails BadNotation { at: 3, problem: :unclosed_ruby }
+  expect parse("山《山《やま》》") fails BadNotation { at: 3, problem: :unclosed_ruby }
+  expect parse("山《》") fails BadNotation { at: 3, problem: :empty_ruby }
+}
+
+test "a variant marker that has already lost its character is refused" {
+  expect parse("\u{E0100}葛") fails BadNotation { at: 0, problem: :lone_marker }
+  expect parse("葛\n\u{E0100}") fails BadNotation { at: 4, problem: :lone_marker }
+  expect parse("葛《\u{E0100}くず》") fails BadNotation { at: 3, problem: :marked_notation }
+  expect parse("葛《くず》\u{E0100}") fails BadNotation { at: 12, problem: :marked_notation }
+}
+
+expect parse("").units.is_empty()
+
+// Each of these has the same safe places whatever is beside it.
+table Sample | marked: Str {
+  kana       | "あ"
+  kanji      | "山"
+  variant    | "葛\u{E0100}"
+  voiced     | "か\u{309A}"
+  line       | "\r\n"
+  word       | "No.1/ "
+  ruby       | "の/辻\u{E0101}堂《つじどう》"
+  barred     | "｜Aの神\u{FE00}《か\u{3099}み》"
+  plain_bar  | "｜｜"
+  plain_open | "｜《"
+  close      | "》"
+}
+
+test "any passage divides at just the places where it was put together" (samples: List<Sample>) {
+  marked = samples.map(sample => sample.marked).join("/")
+  expect safe_places(marked.replace("/", "")) == marked
+}
+
+test "whatever is accepted keeps its markers and its ruby" (picks: List<u8>) {
+  alphabet = ["葛", "あ", "A", "｜", "《", "》", "《く》", "\u{E0100}", "\u{3099}", "\n", "\u{600}"]
+  text = picks.first_items(8).map(pick => alphabet[pick % 11]).join("")
+  passage = parse(text) catch _ { return }
+  for unit in passage.units {
+    expect first_char(text[unit.start..]) is not '\u{E0100}' | '《'
+  }
+}
