@@ -14,6 +14,12 @@ pub data Span { text: Text, ruby: Text? = none }
 pub data Unit { start: Size, span: Span }
 
 pub data Passage { text: Text, units: List<Unit> }
+  where if units.is_empty() { text.is_empty() } else { units[0].start == 0 }
+
+// Returns the byte where a unit begins. The one after the last begins at the end.
+pub fn Passage.start_of(self, unit: Size) -> Size {
+  if unit < @units.size { @units[unit].start } else { @text.size }
+}
 
 pub table Problem | message: Str {
   lone_marker     | "a variant marker has no character before it"
