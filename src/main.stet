@@ -1,17 +1,43 @@
 // The command line. README.md describes the commands and the protocols.
 import cli
 import io
+import system
+import ./daemon
 import ./sample_helper
+import ./supervisor
 
 // Routes vertical Japanese text to the typesetting helpers that can set it.
 type Command =
+  | serve(helpers: Names, Serve)  // run the daemon, with these helpers in order of preference
   | sample_helper(name: Text, announcement: cli.File)  // act as a helper that writes HTML
+
+data Serve {
+  socket: cli.File,        // where to listen
+  run: cli.Setting,        // the program that starts a helper, which is given the helper's name
+  timeout: Timeout = 30s,  // how long a helper has to announce itself, and to set each piece
+}
+
+type Names = List<Text> where are_names(it), "name one or more helpers, each once"
+type Timeout = Duration where it > 0s, "has to be more than 0s"
 
 Command is cli.Cli
 
+Serve is cli.Cli {
+  socket as "--socket PATH", run as "--run PROGRAM", timeout as "--timeout DURATION"
+}
+
+fn are_names(names: [Text]) -> Bool {
+  not names.is_empty() and names.all(name => names.count(other => other == name) == 1)
+}
+
 fn main() -> u8 {
+  system.private_file_modes()  // Only the daemon's own user can connect to its socket.
   command = cli.read<Command>("whocanset") catch e { return cli.report(e) }
   match command {
+    :serve(names, Serve { socket, run, timeout }) => {
+      options = supervisor.Options { program: run, timeout }
+      if daemon.serve(socket.path(), names, options) { 0 } else { 1 }
+    }
     :sample_helper(name, announcement) => {
       sample_helper.run(name, announcement.path()) catch e { return io.report(1, "{name}: {e}") }
       0

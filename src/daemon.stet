@@ -1,0 +1,59 @@
+// Serves clients on the Unix socket, with the helpers running in the background.
+import json
+import net
+import tasks
+import server/listener
+import ./client_protocol { HelperStatus, Reply, Request, Status, max_request_bytes, refusal }
+import ./roster { Helpers, Roster }
+import ./supervisor
+
+// Runs until SIGTERM or SIGINT. Returns false if it couldn't listen.
+pub fn serve(socket: Path, names: [Text], options: supervisor.Options) -> Bool {
+  with Helpers = Roster.new(names) {
+    listener.serve(
+      net.socket_at(socket),
+      0,
+      listener.Options { files_per_connection: 0, shutdown_timeout: 30s },
+      _ => Console.line("listening on {socket.display()}"),
+      connection => handle_connection(edit connection),
+      send_goodbye,
+      background: () => tasks.each_index(
+        names.size,
+        i => supervisor.keep_running(names[i], options),
+      ),
+    )
+  }
+}
+
+fn handle_connection(edit connection: listener.Connection) {
+  loop {
+    connection.mark_idle()
+    line = connection.read_line(max_request_bytes)
+    connection.send(answer(line).line())
+  }
+}
+
+fn answer(line: [u8]) -> Reply {
+  request = json.decode_strict<Request>(line) catch e { return refusal(:bad_request, "{e}") }
+  match request.op {
+    :status => :status(Status { helpers: Helpers.states().map(describe) })
+  }
+}
+
+fn describe(name: Text, state: roster.State) -> HelperStatus {
+  match state {
+    :ready(offer) => HelperStatus { name, state: :ready, coverage: offer.coverage.summary() }
+    :absent(:starting) => HelperStatus { name, state: :starting }
+    :absent(:down(reason)) => HelperStatus { name, state: :down, reason }
+  }
+}
+
+fn send_goodbye(socket: net.Conn, reason: listener.EndReason) {
+  reply = match reason {
+    :full => refusal(:busy, "the daemon is too busy")
+    :too_long => refusal(:too_long, "a request can have at most {max_request_bytes} bytes")
+    :draining | :idle | :stopped(_) | :closed | :aborted => return
+  }
+
+  _ = Net.write(socket, reply.line())
+}

@@ -1,0 +1,83 @@
+// Runs the real daemon on a simulated machine, with helpers that misbehave on demand.
+import io
+import json
+import net
+import streams
+import system
+import tasks
+import server/scenarios { HostProcess, main_host, start_command, wait }
+import ./client_protocol { Reply }
+import ./helper_protocol
+import ./main
+import ./passage { Span }
+import ./samples
+
+// As it starts, the helper NAME reads how to behave from NAME.habit, and whose coverage to announce
+// from NAME.fonts.
+fn fake_helper() -> u8 {
+  [name] = Env.args() else panic("a helper is given its name")
+  habit = io.read_text("{name}.habit") catch io.Error { reason: :missing, .. } { "" }
+  fonts = io.read_text("{name}.fonts") catch io.Error { reason: :missing, .. } { "{name}" }
+  match habit {
+    "exits" => return 3
+    "mute" => _ = tasks.sleep(forever)
+    "loads slowly" => _ = tasks.sleep(5s)
+    "prints a banner" => io.write_stdout("Typesetter 1.0\n")
+    else => {}
+  }
+
+  io.write_stdout("{json.encode(samples.announcement(fonts))}\n")
+  io.each_stdin_line(line => {
+    helper_protocol.Request { id, spans } = json.decode<helper_protocol.Request>(line)
+    output = "[{name} {spans.map(drawn).join("")}]"
+    io.write_stdout("{json.encode(helper_protocol.Reply { id, spans, output })}\n")
+  })
+
+  0
+}
+
+fn drawn(span: Span) -> Text {
+  if span.ruby is some(ruby) { "({span.text}:{ruby})" } else { span.text }
+}
+
+// Starts the daemon with these helpers, and gives them a second before the scene begins.
+pub fn with_daemon(helpers: Str, files: [(Str, [u8])] = [], scene: fn(HostProcess)) {
+  scenarios.run(
+    main.main,
+    autostart: false,
+    files: files,
+    other_programs: _ => fake_helper() catch _ { 1 },
+    () => {
+      daemon = start_command("serve --socket set.sock --run helper {helpers}")
+      wait(1s)
+      scene(daemon)
+    },
+  )
+}
+
+// Sends the lines on a new connection, and returns a reply for each.
+pub fn talk(lines: [Str]) -> List<Text> {
+  main_host().run_function(() => {
+    {
+      connection = net.connect_at("set.sock")
+      connection.add(lines.join("\n") + "\n")
+      var reader = streams.LineReader.new(system.no_limit), replies = List<Text>()
+      while replies.size < lines.size and connection.next_line(edit reader) {
+        replies.push(reader.line().utf8_lossy())
+      }
+
+      replies
+    } catch e {
+      panic("the daemon didn't answer: {e}")
+    }
+  })
+}
+
+pub fn ask(request: client_protocol.Request) -> Reply {
+  json.try_decode<Reply>(talk([json.encode(request)])[0]) else panic("the reply is valid")
+}
+
+pub fn states() -> Text {
+  :status(status) = ask(client_protocol.Request { op: :status }) else panic("the reply is a status")
+  status.helpers.map(helper => helper.reason else helper.state.name).join(", ")
+}

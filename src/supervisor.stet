@@ -1,0 +1,176 @@
+// Keeps one helper's process running, and passes it the jobs that the roster has for it.
+import backoff
+import cli
+import exec
+import json
+import net
+import streams
+import system
+import tasks
+import ./coverage { Announcement, Coverage }
+import ./helper_protocol { Reply, Request }
+import ./roster { Helpers, Outcome }
+
+const max_line_bytes = 64 << 20
+const grace = 2s  // between SIGTERM and SIGKILL
+
+// A helper that lasts this long, or gets as far as a job, isn't failing for reasons of its own.
+const steady_after = 10s
+
+// `timeout` is how long a helper has to announce itself, and then to set each piece.
+pub data Options { program: cli.Setting, timeout: Duration }
+
+// Why a helper's process can't be used any more.
+data Fault { reason: Text }
+
+// Runs the helper, and starts it again whenever it fails, until the task is canceled.
+pub fn keep_running(name: Str, options: Options) {
+  var delays = backoff.Backoff.new(max_attempts: Int.max_value(), first_delay: 1s, max_delay: 30s)
+  var is_first_run = true
+  loop {
+    var process: HelperProcess? = none, was_steady = false
+    fault = run_once(name, options, edit process, edit was_steady)
+    restarts_at_once = was_steady or is_first_run
+    is_first_run = false
+
+    // This comes before any wait, so that nothing more is planned for the old process.
+    Helpers.withdraw(
+      name,
+      fault.reason,
+      if restarts_at_once { :starting } else { :down(fault.reason) },
+    )
+    ending = if process is some(started) { started.stop() } else { "" }
+    if tasks.is_canceled() { return }
+    log(name, fault.reason + ending)
+
+    if restarts_at_once { delays.reset() } else if not delays.wait() { return }
+  }
+}
+
+fn log(name: Str, news: Str) { Log.line(system.unquoted_line("helper {name}: {news}")) }
+
+// Leaves the process for the caller to stop.
+fn run_once(
+  name: Str,
+  options: Options,
+  edit process: HelperProcess?,
+  edit was_steady: Bool,
+) -> Fault {
+  process = HelperProcess.start(name, options) catch fault { return fault }
+  edit helper = process else panic("it has just started")
+  announced = helper.read_announcement() catch fault { return fault }
+  number = Helpers.announce(name, Frozen.of(announced))
+  log(name, "ready")
+
+  ready_at = Clock.monotonic()
+  loop {
+    request = helper.wait_for_job(number) catch fault {
+      if Clock.monotonic() - ready_at >= steady_after { was_steady = true }
+      return fault
+    }
+
+    was_steady = true
+    Helpers.finish(request.id, helper.set(request) catch fault { return fault })
+  }
+}
+
+type HelperProcess {
+  child: exec.Child,
+  input: net.ConnId,
+  output: net.ConnId,
+  lines: streams.LineReader,
+  timeout: Duration,
+}
+
+fn HelperProcess.start(name: Str, options: Options) -> HelperProcess {
+  setup = exec.Start {
+    input: :pipe,
+    output: :pipe,
+    error: :inherit,
+    // Whatever the helper starts ends with it, so nothing is left holding its output open.
+    group: :tree(0s),
+    input_permit: exec.any_input(),
+    // The operator chose the program, and may point it at fonts through any variable.
+    overrides: exec.any_environment(),
+  }
+
+  child = match exec.start("{options.program.setting()} {exec.any_argument(name)}", setup) {
+    :started(started) => started
+    :not_runnable => fail Fault { reason: "couldn't start: it isn't a program" }
+    :failed(cause) => fail Fault { reason: "couldn't start: {cause}" }
+  }
+
+  input = Exec.stream(child, :input) else panic("the input is a pipe")
+  output = Exec.stream(child, :output) else panic("the output is a pipe")
+  lines = streams.LineReader.new_fail_fast(max_line_bytes)
+  HelperProcess { child, input, output, lines, timeout: options.timeout }
+}
+
+fn HelperProcess.read_announcement(edit self) -> Coverage {
+  line = @exchange("")
+  announcement = json.decode<Announcement>(line) catch e {
+    fail Fault { reason: "made a bad announcement: {e}" }
+  }
+
+  Coverage.of(announcement) catch e {
+    fail Fault { reason: "announced a bad entry: {json.quote(e.entry)}" }
+  }
+}
+
+// Watches the output meanwhile, so that a helper that dies while it's idle is noticed at once.
+fn HelperProcess.wait_for_job(self, announcement: Int) -> Request {
+  output = @output
+  loop {
+    var unasked = List<u8>()
+    (heard, _) = tasks.race(
+      () => Net.read(output, edit unasked, 1),
+      () => roster.job_added.derive(announcement).wait_until(() => Helpers.has_job(announcement)),
+    )
+
+    match heard {
+      :ok(_) => fail Fault { reason: "wrote without being asked" }
+      :closed | :malformed => fail Fault { reason: "ended" }
+      :timed_out | :canceled => {}
+    }
+
+    if tasks.is_canceled() { fail Fault { reason: "was shut down" } }
+    if Helpers.next_job(announcement) is some(request) { return request }
+  }
+}
+
+fn HelperProcess.set(edit self, request: Request) -> Outcome {
+  line = @exchange("{json.encode(request)}\n")
+  reply = json.decode<Reply>(line) catch e { fail Fault { reason: "sent a bad reply: {e}" } }
+  match helper_protocol.judge(request, reply) {
+    :accepted(output) => :set(output)
+    :refused(reason) => :declined("refused: {reason}")
+    :altered => :declined("changed the text")
+    :garbled => fail Fault { reason: "sent a reply with the wrong id, or no spans or output" }
+  }
+}
+
+// Sends the message, if there is one, and reads one line.
+fn HelperProcess.exchange(edit self, message: Str) -> List<u8> {
+  tasks.limit_waits(@timeout, () => {
+    has_line = {
+      if not message.is_empty() { @input.add(message) }
+      @output.next_line(edit @lines)
+    } catch e {
+      fail Fault {
+        reason: if tasks.is_canceled() { "took over {@timeout}" } else { "failed: {e}" },
+      }
+    }
+
+    if not has_line { fail Fault { reason: "ended" } }
+    copy @lines.line()
+  })
+}
+
+// Returns how it ended, for the log.
+fn HelperProcess.stop(self) -> Text {
+  match exec.stop(@child, :term, grace) {
+    :exited(code) => " (exit code {code})"
+    :killed(signal) => " (signal {signal})"
+    :gone | :timed_out => ""
+  }
+}

@@ -1,0 +1,30 @@
+import server/scenarios { becomes_true, wait, write_file }
+import ./stage { states, with_daemon }
+
+with scenarios
+
+test "a helper isn't ready until it has announced" {
+  with_daemon("body names", [("names.habit", "loads slowly")], _ => {
+    expect states() == "ready, starting"
+    wait(5s)
+    expect states() == "ready, ready"
+  })
+}
+
+test "a helper that keeps failing is retried less and less often, until it's mended" {
+  with_daemon("body", [("body.habit", "exits")], daemon => {
+    expect states() == "ended"
+    wait(2m)
+    expect 5 <= daemon.stderr().count("body: ended (exit code 3)") <= 20
+    write_file("body.habit", "")
+    wait(1m)
+    expect states() == "ready"
+  })
+}
+
+test "a helper that announces nothing, or nonsense, is down" {
+  with_daemon("body names", [("body.habit", "mute"), ("names.habit", "prints a banner")], _ => {
+    wait(65s)
+    expect states().starts_with("took over 30s, made a bad announcement")
+  })
+}
