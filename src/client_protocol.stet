@@ -1,14 +1,28 @@
 // What a client and the daemon say to each other: one line of JSON for each request and each reply.
 import json { Json }
 import ./coverage { Summary }
+import ./unsupported { Unsupported }
 
 pub const max_request_bytes = 4 << 20
 
-pub data Request is Json { op: Operation }
-pub type Operation = | status
+pub type Request = set(Order) | status
+pub Request is Json { tag = :member("op") }
 
-pub type Reply = status(Status) | error(Refusal)
+pub data Order { text: Text }
+
+pub type Reply = set(Typeset) | status(Status) | error(Refusal)
 pub Reply is Json { tag = :member("type") }
+
+pub data Typeset {
+  // The pieces' output, joined. It's left out if anything is unsupported, so that a passage with a
+  // hole in it can't be taken for a finished one.
+  output: Text?,
+  pieces: List<SetPiece>,
+  unsupported: List<Unsupported>,
+}
+
+// A piece that nobody can set has only its text.
+pub data SetPiece { text: Text, helper: Text?, output: Text? }
 
 pub data Status { helpers: List<HelperStatus> }
 
@@ -22,7 +36,7 @@ pub data HelperStatus {
 pub type HelperState = starting | ready | down
 
 pub data Refusal { code: RefusalCode, message: Text }
-pub type RefusalCode = bad_request | too_long | busy
+pub type RefusalCode = bad_request | bad_notation | too_long | busy | helper_failed
 
 pub fn refusal(code: RefusalCode, message: Str) -> Reply { :error(Refusal { code, message }) }
 

@@ -4,6 +4,8 @@ import net
 import tasks
 import server/listener
 import ./client_protocol { HelperStatus, Reply, Request, Status, max_request_bytes, refusal }
+import ./dispatch
+import ./passage
 import ./roster { Helpers, Roster }
 import ./supervisor
 
@@ -35,9 +37,18 @@ fn handle_connection(edit connection: listener.Connection) {
 
 fn answer(line: [u8]) -> Reply {
   request = json.decode_strict<Request>(line) catch e { return refusal(:bad_request, "{e}") }
-  match request.op {
+  match request {
+    :set(order) => set_passage(order.text)
     :status => :status(Status { helpers: Helpers.states().map(describe) })
   }
+}
+
+fn set_passage(text: Str) -> Reply {
+  parsed = passage.parse(text) catch e {
+    return refusal(:bad_notation, "at byte {e.at}: {e.problem.message}")
+  }
+
+  :set(dispatch.set(parsed) catch _ { return refusal(:helper_failed, "a helper failed") })
 }
 
 fn describe(name: Text, state: roster.State) -> HelperStatus {

@@ -21,6 +21,20 @@ pub fn Passage.start_of(self, unit: Size) -> Size {
   if unit < @units.size { @units[unit].start } else { @text.size }
 }
 
+// Returns what a helper is sent for the units `first..end`. Neighbors without ruby share one span.
+pub fn Passage.spans(self, first: Size, end: Size) -> List<Span> {
+  var spans = List<Span>()
+  for unit in @units[first..end] {
+    if unit.span.ruby is none and edit spans.last() is some(last) and last.ruby is none {
+      last.text.add(unit.span.text)
+    } else {
+      spans.push(unit.span)
+    }
+  }
+
+  spans
+}
+
 pub table Problem | message: Str {
   lone_marker     | "a variant marker has no character before it"
   marked_notation | "a variant marker or an accent is attached to ｜, 《 or 》"

@@ -8,23 +8,23 @@ fn safe_places(text: Str) -> Text {
   marked
 }
 
-fn spans(text: Str) -> List<Span> { parse(text).units.map(unit => unit.span) }
+fn spans_of(text: Str) -> List<Span> { parse(text).units.map(unit => unit.span) }
 
 test "ruby takes the whole run of kanji before it" {
   expect safe_places("私は佐々木《ささき》です") == "私/は/佐々木《ささき》/で/す"
   expect safe_places("葛\u{E0100}城《かつらぎ》市") == "葛\u{E0100}城《かつらぎ》/市"
   expect safe_places("山《やま》田《だ》") == "山《やま》/田《だ》"
-  expect spans("𠮷田《よしだ》") == [Span { text: "𠮷田", ruby: "よしだ" }]
+  expect spans_of("𠮷田《よしだ》") == [Span { text: "𠮷田", ruby: "よしだ" }]
 }
 
 test "a bar says where the base begins" {
   expect safe_places("新｜東京タワー《たわー》へ") == "新/｜東京タワー《たわー》/へ"
-  expect spans("｜New York《紐育》") == [Span { text: "New York", ruby: "紐育" }]
+  expect spans_of("｜New York《紐育》") == [Span { text: "New York", ruby: "紐育" }]
 }
 
 test "a bar makes the next sign plain" {
   expect safe_places("｜｜本｜《題》") == "｜｜/本/｜《/題/》"
-  expect spans("｜｜｜《").map(span => span.text) == ["｜", "《"]
+  expect spans_of("｜｜｜《").map(span => span.text) == ["｜", "《"]
 }
 
 test "doubtful notation is refused, with its place" {
@@ -43,6 +43,11 @@ test "a variant marker that has already lost its character is refused" {
   expect parse("葛\n\u{E0100}") fails BadNotation { at: 4, problem: :lone_marker }
   expect parse("葛《\u{E0100}くず》") fails BadNotation { at: 3, problem: :marked_notation }
   expect parse("葛《くず》\u{E0100}") fails BadNotation { at: 12, problem: :marked_notation }
+}
+
+test "neighbors without ruby are sent as one span" {
+  expect parse("この山《やま》と｜｜川だ").spans(0, 6)
+    == [Span { text: "この" }, Span { text: "山", ruby: "やま" }, Span { text: "と｜川" }]
 }
 
 expect parse("").units.is_empty()

@@ -78,6 +78,12 @@ pub fn ask(request: client_protocol.Request) -> Reply {
 }
 
 pub fn states() -> Text {
-  :status(status) = ask(client_protocol.Request { op: :status }) else panic("the reply is a status")
+  :status(status) = ask(:status) else panic("the reply is a status")
   status.helpers.map(helper => helper.reason else helper.state.name).join(", ")
+}
+
+pub fn typeset(text: Str) -> client_protocol.Typeset {
+  :set(reply) = ask(:set(client_protocol.Order { text })) else panic("the passage is accepted")
+  expect reply.pieces.map(piece => piece.text).join("") == text
+  reply
 }
