@@ -19,6 +19,7 @@ pub data Typeset {
   output: Text?,
   pieces: List<SetPiece>,
   unsupported: List<Unsupported>,
+  unavailable: Map<Text, Text> = Map(),  // the helpers that weren't considered, and why
 }
 
 // A piece that nobody can set has only its text.
@@ -36,7 +37,7 @@ pub data HelperStatus {
 pub type HelperState = starting | ready | down
 
 pub data Refusal { code: RefusalCode, message: Text }
-pub type RefusalCode = bad_request | bad_notation | too_long | busy | helper_failed
+pub type RefusalCode = bad_request | bad_notation | too_long | busy | gave_up
 
 pub fn refusal(code: RefusalCode, message: Str) -> Reply { :error(Refusal { code, message }) }
 

@@ -11,13 +11,15 @@ import ./supervisor
 
 // Runs until SIGTERM or SIGINT. Returns false if it couldn't listen.
 pub fn serve(socket: Path, names: [Text], options: supervisor.Options) -> Bool {
+  // Other clients' passages can keep restarting a helper, so planning again needs an end.
+  time_limit = max(10m, options.timeout * 10)
   with Helpers = Roster.new(names) {
     listener.serve(
       net.socket_at(socket),
       0,
       listener.Options { files_per_connection: 0, shutdown_timeout: 30s },
       _ => Console.line("listening on {socket.display()}"),
-      connection => handle_connection(edit connection),
+      connection => handle_connection(edit connection, time_limit),
       send_goodbye,
       background: () => tasks.each_index(
         names.size,
@@ -27,28 +29,32 @@ pub fn serve(socket: Path, names: [Text], options: supervisor.Options) -> Bool {
   }
 }
 
-fn handle_connection(edit connection: listener.Connection) {
+fn handle_connection(edit connection: listener.Connection, time_limit: Duration) {
   loop {
     connection.mark_idle()
     line = connection.read_line(max_request_bytes)
-    connection.send(answer(line).line())
+    connection.send(answer(line, time_limit).line())
   }
 }
 
-fn answer(line: [u8]) -> Reply {
+fn answer(line: [u8], time_limit: Duration) -> Reply {
   request = json.decode_strict<Request>(line) catch e { return refusal(:bad_request, "{e}") }
   match request {
-    :set(order) => set_passage(order.text)
+    :set(order) => set_passage(order.text, time_limit)
     :status => :status(Status { helpers: Helpers.states().map(describe) })
   }
 }
 
-fn set_passage(text: Str) -> Reply {
+fn set_passage(text: Str, time_limit: Duration) -> Reply {
   parsed = passage.parse(text) catch e {
     return refusal(:bad_notation, "at byte {e.at}: {e.problem.message}")
   }
 
-  :set(dispatch.set(parsed) catch _ { return refusal(:helper_failed, "a helper failed") })
+  typeset = tasks.limit_waits(time_limit, () => dispatch.set(parsed)) catch NoAnswer(_) {
+    return refusal(:gave_up, "the daemon ran out of time for this passage")
+  }
+
+  :set(typeset)
 }
 
 fn describe(name: Text, state: roster.State) -> HelperStatus {

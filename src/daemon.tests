@@ -25,3 +25,33 @@ test "helpers need names, and different ones" {
     expect run_command("serve --socket other.sock --run helper {each("", "a a")}").exit_code == 2
   })
 }
+
+test "a shutdown finishes the passage in hand" {
+  with_daemon("body", [("body.habit", "loads slowly")], daemon => {
+    (reply, _) = tasks.all(
+      () => stage.typeset("山"),
+      () => {
+        scenarios.wait(1s)
+        daemon.signal(:term)
+      },
+    )
+
+    expect reply.output == "[body 山]"
+    expect daemon.wait_for_exit(5s) == 0
+  })
+}
+
+test "a shutdown gives up on a helper that hangs, and says so" {
+  with_daemon("body", [("body.habit", "hangs")], daemon => {
+    (replies, _) = tasks.all(
+      () => talk([`{"op":"set","text":"毒"}`]),
+      () => {
+        scenarios.wait(5s)
+        daemon.signal(:term)
+      },
+    )
+
+    expect replies.size == 1 and replies[0].contains(`"code":"gave_up"`)
+    expect daemon.wait_for_exit(5s) == 0
+  })
+}

@@ -1,4 +1,5 @@
-// Sees one passage through: plans it, and has the helpers set its pieces.
+// Sees one passage through: plans it, has the helpers set its pieces, and plans again if one fails.
+import cores
 import tasks
 import ./assembly
 import ./client_protocol { Typeset }
@@ -6,15 +7,81 @@ import ./passage { Passage, Span }
 import ./pieces { Offer, Piece }
 import ./roster { Helpers }
 
+// A piece wasn't set, so the plan that it belonged to is void.
+data Setback { helper: Text, failure: roster.Failure }
+
+// Fails only if the task is canceled or runs out of time.
 pub fn set(passage: Passage) -> Typeset {
   // The pieces that the client gets rejoin to exactly the original text.
   claim if succeeds {
     result.pieces.flat_map(piece => piece.text.bytes) == passage.text.bytes
   }
 
-  offers = Helpers.offers()
-  plan = pieces.divide(passage, offers)
-  assembly.assemble(passage, offers, plan, set_pieces(passage, offers, plan))
+  var history = History {}
+  loop {
+    offers = Helpers.offers().filter(offer => not history.passed_over.has(offer.name))
+    states = Helpers.states()
+    plan = cores.compute(() => pieces.divide(passage, offers)) else fail NoAnswer {}
+
+    // A helper that's still loading its fonts may be the one that can take the passage whole.
+    if not is_whole(plan) and history.first_starting(states) is some(name) {
+      if not roster.state_changed.wait_until(() => not Helpers.is_starting(name)) {
+        fail NoAnswer {}
+      }
+
+      continue
+    }
+
+    outputs = set_pieces(passage, offers, plan) catch Setback(setback) {
+      history.record(setback)
+      continue
+    }
+
+    var typeset = assembly.assemble(passage, offers, plan, outputs)
+    typeset.unavailable = history.unavailable(states)
+    return typeset
+  }
+}
+
+fn is_whole(plan: [Piece]) -> Bool {
+  plan.size <= 1 and plan.all(piece => piece.offer is not none)
+}
+
+// What has gone wrong with this passage so far. `passed_over` has the reason for each helper that
+// won't be asked again.
+type History { broke_once: Set<Text> = Set(), passed_over: Map<Text, Text> = Map() }
+
+fn History.record(edit self, setback: Setback) {
+  match setback.failure {
+    :stale => {}
+    :declined(reason) => @passed_over[setback.helper] = reason
+    // One crash may be chance. After a second, the passage is the likely cause.
+    :broke(reason) => if not @broke_once.add(setback.helper) {
+      @passed_over[setback.helper] = reason
+    }
+  }
+}
+
+fn History.first_starting(self, states: Map<Text, roster.State>) -> Text? {
+  for name, state in states {
+    if state is :absent(:starting) and not @passed_over.has(name) { return name }
+  }
+
+  none
+}
+
+fn History.unavailable(self, states: Map<Text, roster.State>) -> Map<Text, Text> {
+  var reasons = Map<Text, Text>()
+  for name, state in states {
+    match state {
+      :ready(_) => {}
+      :absent(:starting) => reasons[name] = "starting"
+      :absent(:down(reason)) => reasons[name] = reason
+    }
+  }
+
+  for name, reason in @passed_over { reasons[name] = reason }
+  reasons
 }
 
 // The helpers work side by side. Each is given one piece at a time, so that other passages' pieces
@@ -44,6 +111,9 @@ unique type OpenJob { id: Int } cleanup Helpers.forget(id)
 fn set_piece(offer: Offer, take spans: List<Span>) -> Text {
   job = OpenJob { id: Helpers.submit(offer.number, spans) }
   ended = roster.job_ended.derive(job.id).wait_for_item(() => Helpers.outcome(job.id))
-  :ok(:set(output)) = ended else fail NoAnswer {}
-  output
+  :ok(outcome) = ended else fail NoAnswer {}
+  match outcome {
+    :set(output) => output
+    :failed(failure) => fail Setback { helper: offer.name, failure }
+  }
 }

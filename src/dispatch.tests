@@ -1,4 +1,4 @@
-import server/scenarios
+import server/scenarios { wait, write_file }
 import ./stage { talk, typeset, with_daemon }
 
 with scenarios
@@ -22,7 +22,8 @@ test "what nobody can set is listed, and the rest is still set" {
   with_daemon("body", _ => {
     expect talk([`{"op":"set","text":"𩸽だ"}`])[0]
       == `{"type":"set","pieces":[{"text":"𩸽"},{"text":"だ","helper":"body","output":"[body だ]"}],`
-        + `"unsupported":[{"at":0,"text":"𩸽","missing":["U+29E3D"],"lacks":{"body":["U+29E3D"]}}]}`
+        + `"unsupported":[{"at":0,"text":"𩸽","missing":["U+29E3D"],"lacks":{"body":["U+29E3D"]}}],`
+        + `"unavailable":{}}`
   })
 }
 
@@ -37,5 +38,67 @@ test "clients that ask at once each get their own passage" {
   with_daemon("body names", _ => {
     outputs = simulate(only: [], () => tasks.map_index(3, i => typeset("{i}𠮷{i}").output))
     for i, output in outputs { expect output == "[body {i}][names 𠮷][body {i}]" }
+  })
+}
+
+test "a passage waits for a helper that's starting, unless another can take it whole" {
+  with_daemon("body names", [("names.habit", "loads slowly")], _ => {
+    expect typeset("山").unavailable.get("names") == "starting"
+    expect typeset("あの𠮷").output == "[names あの𠮷]"
+  })
+}
+
+test "after a restart, only the new announcement counts" {
+  with_daemon("names", [("names.habit", "dies idle")], _ => {
+    write_file("names.fonts", "latin")
+    expect typeset("𠮷").output == "[names 𠮷]" and typeset("abc").output is none
+    wait(25s)
+    expect typeset("𠮷").output is none and typeset("abc").output == "[names abc]"
+  })
+}
+
+test "a passage is tried again after one crash, by the coverage that comes back" {
+  with_daemon("body", [("body.habit", "crashes")], _ => {
+    fonts = each("body", "latin")
+    write_file("body.habit", "loads slowly")
+    write_file("body.fonts", fonts)
+    reply = typeset("毒")
+    expect reply.unavailable.is_empty()
+    expect reply.output == if fonts == "body" { "[body 毒]" } else { none }
+  })
+}
+
+test "a helper that can't be got to set a passage is passed over, for that passage alone" {
+  (habit, reason, starts) = each(
+    ("crashes", "ended", 3),
+    ("hangs", "took over 30s", 3),
+    ("miscounts", "sent a reply with the wrong id, or no spans or output", 3),
+    ("refuses", "refused: no thanks", 1),
+    ("substitutes", "changed the text", 1),
+  )
+  with_daemon("body spare", [("body.habit", habit.bytes), ("spare.fonts", "names")], daemon => {
+    reply = typeset("毒だ")
+    expect reply.unavailable.get("body") == reason
+    expect reply.output is none and reply.unsupported.map(place => place.text) == ["毒"]
+    expect reply.pieces[1].output == "[spare だ]"
+
+    expect typeset("薬だ").output == "[body 薬だ]"
+    expect daemon.stderr().count("helper body: ready") == starts
+  })
+}
+
+test "another helper takes over from one that substitutes a look-alike" {
+  with_daemon("body spare", [("body.habit", "substitutes"), ("spare.fonts", "body")], _ => {
+    expect typeset("毒だ").output == "[spare 毒だ]"
+  })
+}
+
+test "a passage that crashes a helper doesn't spoil the ones beside it" {
+  with_daemon("body names", [("body.habit", "crashes")], _ => {
+    texts: List<Text> = ["山𠮷川", "毒", "川"]
+    replies = simulate(only: [], () => tasks.map(texts, text => typeset(text)))
+    expect replies[0].output == "[body 山][names 𠮷][body 川]"
+    expect replies[1].output is none
+    expect replies[2].output == "[body 川]"
   })
 }

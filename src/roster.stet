@@ -17,7 +17,7 @@ pub shared port Helpers = Roster {
   withdraw,
   offers,
   states,
-  is_settled,
+  is_starting,
   submit,
   has_job,
   next_job,
@@ -35,8 +35,9 @@ pub type State = ready(Offer) | absent(Absence)
 // A helper that's starting is worth waiting for. One that's down has failed repeatedly.
 pub type Absence = starting | down(reason: Text)
 
-pub type Outcome =
-  | set(output: Text)
+pub type Outcome = set(output: Text) | failed(Failure)
+
+pub type Failure =
   | declined(reason: Text)  // The helper is well, but didn't set this faithfully.
   | broke(reason: Text)     // The helper failed while it was working on this.
   | stale                   // The helper went away before it began.
@@ -86,7 +87,7 @@ pub fn Roster.withdraw(edit self, name: Str, reason: Str, absence: Absence) {
   if @helpers.get(name) is some(:ready(offer)) {
     for edit job in @jobs {
       if job.announcement != offer.number or job.stage is :done(_) { continue }
-      job.stage = :done(if job.stage is :running { :broke(reason) } else { :stale })
+      job.stage = :done(:failed(if job.stage is :running { :broke(reason) } else { :stale }))
       job_ended.derive(job.id).wake_all()
     }
   }
@@ -110,14 +111,14 @@ pub fn Roster.offers(self) -> List<Offer> {
 
 pub fn Roster.states(self) -> Map<Text, State> { @helpers }
 
-pub fn Roster.is_settled(self) -> Bool {
-  not @helpers.any((_, state) => state is :absent(:starting))
+pub fn Roster.is_starting(self, name: Str) -> Bool {
+  @helpers.get(name) is some(:absent(:starting))
 }
 
 // Adds a job, and returns its id. The caller has to `forget` it afterward.
 pub fn Roster.submit(edit self, announcement: Int, take spans: List<Span>) -> Int {
   is_current = @helpers.any((_, state) => state is :ready(offer) and offer.number == announcement)
-  stage: Stage = if is_current { :waiting(spans) } else { :done(:stale) }
+  stage: Stage = if is_current { :waiting(spans) } else { :done(:failed(:stale)) }
   @last_job += 1
   @jobs.push(Job { id: @last_job, announcement, stage })
   job_added.derive(announcement).wake_all()

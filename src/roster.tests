@@ -5,11 +5,12 @@ fn piece(text: Str) -> List<Span> { [Span { text }] }
 test "helpers are offered in the operator's order, once they have announced" {
   var roster = Roster.new(["body", "names"])
   _ = roster.announce("names", coverage_of("names"))
-  expect roster.offers().map(offer => offer.name) == ["names"] and not roster.is_settled()
+  expect roster.offers().map(offer => offer.name) == ["names"] and roster.is_starting("body")
   _ = roster.announce("body", coverage_of("body"))
-  expect roster.offers().map(offer => offer.name) == ["body", "names"] and roster.is_settled()
+  expect roster.offers().map(offer => offer.name) == ["body", "names"]
+    and not roster.is_starting("body")
   roster.withdraw("body", "it ended", :down("it ended"))
-  expect roster.offers().map(offer => offer.name) == ["names"] and roster.is_settled()
+  expect roster.offers().map(offer => offer.name) == ["names"] and not roster.is_starting("body")
 }
 
 test "jobs start in order, and one that's forgotten never starts" {
@@ -36,6 +37,6 @@ test "a restarted helper gets nothing that was planned before its restart" {
   late = roster.submit(before, piece("三"))
 
   expect roster.next_job(after) is none
-  expect roster.outcome(running) == :broke("it ended")
-  expect roster.outcome(waiting) == :stale and roster.outcome(late) == :stale
+  expect roster.outcome(running) == :failed(:broke("it ended"))
+  expect roster.outcome(waiting) == :failed(:stale) and roster.outcome(late) == :failed(:stale)
 }

@@ -27,13 +27,30 @@ fn fake_helper() -> u8 {
   }
 
   io.write_stdout("{json.encode(samples.announcement(fonts))}\n")
+  lifetime = if habit == "dies idle" { 20s } else { forever }
+  tasks.limit_waits(lifetime, () => answer_requests(name, habit))
+  0
+}
+
+fn answer_requests(name: Str, habit: Str) {
   io.each_stdin_line(line => {
     helper_protocol.Request { id, spans } = json.decode<helper_protocol.Request>(line)
-    output = "[{name} {spans.map(drawn).join("")}]"
-    io.write_stdout("{json.encode(helper_protocol.Reply { id, spans, output })}\n")
-  })
+    var reply = helper_protocol.Reply { id, spans, output: "[{name} {spans.map(drawn).join("")}]" }
 
-  0
+    // Only a piece that has 毒 in it brings out these habits.
+    if spans.any(span => span.text.contains("毒")) {
+      match habit {
+        "crashes" => fail NoAnswer {}
+        "hangs" => _ = tasks.sleep(forever)
+        "miscounts" => reply.id += 1
+        "refuses" => reply.error = "no thanks"
+        "substitutes" => reply.spans = [Span { text: "毐" }]
+        else => {}
+      }
+    }
+
+    io.write_stdout("{json.encode(reply)}\n")
+  })
 }
 
 fn drawn(span: Span) -> Text {

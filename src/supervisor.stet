@@ -143,8 +143,8 @@ fn HelperProcess.set(edit self, request: Request) -> Outcome {
   reply = json.decode<Reply>(line) catch e { fail Fault { reason: "sent a bad reply: {e}" } }
   match helper_protocol.judge(request, reply) {
     :accepted(output) => :set(output)
-    :refused(reason) => :declined("refused: {reason}")
-    :altered => :declined("changed the text")
+    :refused(reason) => :failed(:declined("refused: {reason}"))
+    :altered => :failed(:declined("changed the text"))
     :garbled => fail Fault { reason: "sent a reply with the wrong id, or no spans or output" }
   }
 }
