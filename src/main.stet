@@ -2,6 +2,7 @@
 import cli
 import io
 import system
+import ./client
 import ./daemon
 import ./sample_helper
 import ./supervisor
@@ -9,6 +10,8 @@ import ./supervisor
 // Routes vertical Japanese text to the typesetting helpers that can set it.
 type Command =
   | serve(helpers: Names, Serve)  // run the daemon, with these helpers in order of preference
+  | set(Ask)  // have the daemon set the passage on standard input
+  | status(Ask)  // list the daemon's helpers
   | sample_helper(name: Text, announcement: cli.File)  // act as a helper that writes HTML
 
 data Serve {
@@ -17,10 +20,16 @@ data Serve {
   timeout: Timeout = 30s,  // how long a helper has to announce itself, and to set each piece
 }
 
+data Ask {
+  socket: cli.File,  // where the daemon listens
+  json: Bool,        // print the daemon's whole reply
+}
+
 type Names = List<Text> where are_names(it), "name one or more helpers, each once"
 type Timeout = Duration where it > 0s, "has to be more than 0s"
 
 Command is cli.Cli
+Ask is cli.Cli { socket as "--socket PATH" }
 
 Serve is cli.Cli {
   socket as "--socket PATH", run as "--run PROGRAM", timeout as "--timeout DURATION"
@@ -33,13 +42,19 @@ fn are_names(names: [Text]) -> Bool {
 fn main() -> u8 {
   system.private_file_modes()  // Only the daemon's own user can connect to its socket.
   command = cli.read<Command>("whocanset") catch e { return cli.report(e) }
+  run_command_line(command) catch e { io.report(client.failed, "whocanset: {e}") }
+}
+
+fn run_command_line(command: Command) -> u8 {
   match command {
     :serve(names, Serve { socket, run, timeout }) => {
       options = supervisor.Options { program: run, timeout }
       if daemon.serve(socket.path(), names, options) { 0 } else { 1 }
     }
+    :set(ask) => client.set(ask.socket.path(), ask.json)
+    :status(ask) => client.status(ask.socket.path(), ask.json)
     :sample_helper(name, announcement) => {
-      sample_helper.run(name, announcement.path()) catch e { return io.report(1, "{name}: {e}") }
+      sample_helper.run(name, announcement.path())
       0
     }
   }

@@ -1,0 +1,48 @@
+import server/scenarios { CommandResult, run_command }
+import ./stage { with_daemon }
+
+with scenarios
+
+fn run_set(input: [u8]) -> CommandResult { run_command("set --socket set.sock", input: input) }
+
+test "set prints the output, or with --json the whole reply" {
+  with_daemon("body names", _ => {
+    expect run_set("山𠮷\n") == CommandResult { stdout: "[body 山][names 𠮷\n]" }
+    expect run_command("set --socket set.sock --json", input: "山").stdout.trim()
+      == `{"type":"set","output":"[body 山]",`
+        + `"pieces":[{"text":"山","helper":"body","output":"[body 山]"}],`
+        + `"unsupported":[],"unavailable":{}}`
+  })
+}
+
+test "set prints no output if anything is unsupported, and says what is" {
+  with_daemon("body names", _ => {
+    expect run_set("𩸽と𠮷野《よしの》") == CommandResult {
+      exit_code: 1,
+      stderr: """
+        can't set "𩸽" at byte 0: no helper has U+29E3D
+        can't set "𠮷野《よしの》" at byte 7: body lacks U+20BB7; names lacks U+91CE
+
+        """,
+    }
+  })
+}
+
+test "a passage that's refused, or a daemon that isn't there, is a failure" {
+  with_daemon("body", _ => {
+    expect run_set("山《》")
+      == CommandResult { exit_code: 3, stderr: "whocanset: at byte 3: ruby can't be empty\n" }
+    expect run_set([0x8E, 0x52])
+      == CommandResult { exit_code: 3, stderr: "whocanset: the passage isn't UTF-8\n" }
+    expect run_command("status --socket other.sock").exit_code == 3
+  })
+}
+
+test "both commands say which helpers are down" {
+  with_daemon("body names", [("body.habit", "exits")], _ => {
+    expect run_command("status --socket set.sock").stdout
+      == "body: down, ended\nnames: ready, 90 characters, 1 variant, ruby\n"
+    expect run_set("あ")
+      == CommandResult { stdout: "[names あ]", stderr: "body was unavailable: ended\n" }
+  })
+}
