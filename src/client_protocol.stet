@@ -3,7 +3,7 @@ import json { Json }
 import ./coverage { Summary }
 import ./unsupported { Unsupported }
 
-pub const max_request_bytes = 4 << 20
+pub const max_request_bytes = 1 << 20  // about 350,000 Japanese characters
 
 pub type Request = set(Order) | status
 pub Request is Json { tag = :member("op") }

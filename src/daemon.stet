@@ -1,4 +1,5 @@
 // Serves clients on the Unix socket, with the helpers running in the background.
+import cores
 import json
 import net
 import tasks
@@ -8,6 +9,9 @@ import ./dispatch
 import ./passage
 import ./roster { Helpers, Roster }
 import ./supervisor
+
+// As measured for the worst passage, in which every other character is unsupported.
+const memory_per_request_byte = 640
 
 // Runs until SIGTERM or SIGINT. Returns false if it couldn't listen.
 pub fn serve(socket: Path, names: [Text], options: supervisor.Options) -> Bool {
@@ -33,6 +37,8 @@ fn handle_connection(edit connection: listener.Connection, time_limit: Duration)
   loop {
     connection.mark_idle()
     line = connection.read_line(max_request_bytes)
+    connection.flush()  // An earlier reply shouldn't wait for this request's helpers.
+    connection.reserve_memory(line.size * memory_per_request_byte)
     connection.send(answer(line, time_limit).line())
   }
 }
@@ -40,21 +46,19 @@ fn handle_connection(edit connection: listener.Connection, time_limit: Duration)
 fn answer(line: [u8], time_limit: Duration) -> Reply {
   request = json.decode_strict<Request>(line) catch e { return refusal(:bad_request, "{e}") }
   match request {
-    :set(order) => set_passage(order.text, time_limit)
+    :set(order) => tasks.limit_waits(time_limit, () => set_passage(order.text)) catch NoAnswer(_) {
+      refusal(:gave_up, "the daemon ran out of time for this passage")
+    }
     :status => :status(Status { helpers: Helpers.states().map(describe) })
   }
 }
 
-fn set_passage(text: Str, time_limit: Duration) -> Reply {
-  parsed = passage.parse(text) catch e {
+fn set_passage(text: Str) -> Reply {
+  parsed = cores.compute(() => Frozen.of(passage.parse(text))) catch e {
     return refusal(:bad_notation, "at byte {e.at}: {e.problem.message}")
   }
 
-  typeset = tasks.limit_waits(time_limit, () => dispatch.set(parsed)) catch NoAnswer(_) {
-    return refusal(:gave_up, "the daemon ran out of time for this passage")
-  }
-
-  :set(typeset)
+  :set(dispatch.set(parsed else fail NoAnswer {}))
 }
 
 fn describe(name: Text, state: roster.State) -> HelperStatus {

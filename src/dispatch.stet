@@ -37,7 +37,8 @@ pub fn set(passage: Passage) -> Typeset {
       continue
     }
 
-    var typeset = assembly.assemble(passage, offers, plan, outputs)
+    var typeset = cores.compute(() => assembly.assemble(passage, offers, plan, outputs))
+      else fail NoAnswer {}
     typeset.unavailable = history.unavailable(states)
     return typeset
   }

@@ -1,7 +1,6 @@
 // The command line. README.md describes the commands and the protocols.
 import cli
 import io
-import system
 import ./client
 import ./daemon
 import ./sample_helper
@@ -40,7 +39,6 @@ fn are_names(names: [Text]) -> Bool {
 }
 
 fn main() -> u8 {
-  system.private_file_modes()  // Only the daemon's own user can connect to its socket.
   command = cli.read<Command>("whocanset") catch e { return cli.report(e) }
   run_command_line(command) catch e { io.report(client.failed, "whocanset: {e}") }
 }
