@@ -1,0 +1,75 @@
+"""What the scripts share: a real daemon, and a client for it."""
+import contextlib, json, os, socket, subprocess, sys, time
+
+PROGRAM = os.environ["PROGRAM"]
+MAX_REQUEST = 1 << 20
+
+# A helper that shares no code with the daemon. It announces NAME.json, and leaves a child of its
+# own behind, as a wrapper script might. It normalizes text if its name says so.
+HELPER = f"""#!{sys.executable}
+import json, os, subprocess, sys, unicodedata
+name = sys.argv[1]
+child = subprocess.Popen(["sleep", "300"])
+with open(name + ".pids", "w") as pids:
+    pids.write("%d %d" % (os.getpid(), child.pid))
+print(open(name + ".json").read(), flush=True)
+for line in sys.stdin.buffer:
+    line = line.decode()
+    request = json.loads(unicodedata.normalize("NFC", line) if name == "normalizing" else line)
+    request["output"] = "".join(span["text"] for span in request["spans"])
+    print(json.dumps(request), flush=True)
+"""
+
+
+def announce(name, **announcement):
+    with open(name + ".json", "w") as file:
+        json.dump(announcement, file)
+
+
+def wait_until(condition):
+    deadline = time.monotonic() + 30
+    while not condition():
+        assert time.monotonic() < deadline, "it never happened"
+        time.sleep(0.02)
+
+
+@contextlib.contextmanager
+def daemon(*arguments):
+    with open("helper", "w") as file:
+        file.write(HELPER)
+    os.chmod("helper", 0o755)
+    command = [PROGRAM, "serve", "--socket", "set.sock", "--run", "./helper", *arguments]
+    with subprocess.Popen(command, stdout=subprocess.PIPE) as process:
+        try:
+            assert process.stdout.readline().startswith(b"listening")
+            wait_until(lambda: all(helper["state"] == "ready" for helper in status()))
+            yield process
+        finally:
+            process.kill()
+
+
+def encode(request):
+    return json.dumps(request, ensure_ascii=False).encode()
+
+
+def ask(request):
+    with socket.socket(socket.AF_UNIX) as connection:
+        connection.connect("set.sock")
+        connection.settimeout(120)
+        connection.sendall(encode(request) + b"\n")
+        return json.loads(connection.makefile("rb").readline())
+
+
+def status():
+    return ask({"op": "status"})["helpers"]
+
+
+def typeset(text):
+    reply = ask({"op": "set", "text": text})
+    assert reply["type"] == "set", reply
+    assert "".join(piece["text"] for piece in reply["pieces"]) == text
+    return reply
+
+
+def helpers_for(text):
+    return [piece.get("helper") for piece in typeset(text)["pieces"]]

@@ -1,0 +1,68 @@
+#!/usr/bin/env python3
+"""Random passages from many clients, against a model of the rules, and then the largest ones."""
+import itertools, random
+from concurrent.futures import ThreadPoolExecutor
+from harness import MAX_REQUEST, announce, ask, daemon, encode, helpers_for, typeset
+
+# Each word must never be divided, and takes a helper that has all of these.
+WORDS = {
+    "あ": {"3042"},
+    "い": {"3044"},
+    "葛": {"845B"},
+    "葛\U000e0100": {"845B E0100"},
+    "。": {"3002", "vertical_forms"},
+    "｜葛《あ》": {"845B", "3042", "ruby"},
+    "｜葛\U000e0100𠮷《い》": {"845B E0100", "20BB7", "3044", "ruby"},
+}
+KINDS = {
+    "characters": ["3042", "3044", "845B", "3002", "20BB7"],
+    "variants": ["845B E0100"],
+    "features": ["vertical_forms", "ruby"],
+}
+
+
+def turns(route):
+    return len(list(itertools.groupby(helper for helper in route if helper)))
+
+
+def check(words, has):
+    able = [[name for name in has if WORDS[word] <= has[name]] or [None] for word in words]
+    reply = typeset("".join(words))
+    route = []
+    for piece in reply["pieces"]:
+        rest = piece["text"]
+        while rest:
+            word = words[len(route)]
+            assert rest.startswith(word) and piece.get("helper") in able[len(route)], (reply, has)
+            rest = rest[len(word):]
+            route.append(piece.get("helper"))
+
+    assert turns(route) == min(map(turns, itertools.product(*able))), (reply, has)
+    assert len(reply["pieces"]) == len(list(itertools.groupby(route))), (reply, has)
+    left_out = [piece["text"] for piece in reply["pieces"] if "helper" not in piece]
+    assert [place["text"] for place in reply["unsupported"]] == left_out
+    assert ("output" in reply) == (not left_out)
+
+
+rng = random.Random(1)
+for _ in range(12):
+    has = {}
+    for name in "abc":
+        drawn = {kind: [one for one in KINDS[kind] if rng.random() < 0.65] for kind in KINDS}
+        announce(name, **drawn)
+        has[name] = set(sum(drawn.values(), []))
+
+    passages = [rng.choices(list(WORDS), k=rng.randrange(9)) for _ in range(150)]
+    with daemon(*has), ThreadPoolExecutor(16) as clients:
+        list(clients.map(lambda words: check(words, has), passages))
+
+announce("body", characters=["20", "3000-30FF", "4E00-9FFF"], features=["ruby", "vertical_forms"])
+announce("names", characters=["20BB7"])
+with daemon("body", "names"):
+    room = MAX_REQUEST - len(encode({"op": "set", "text": ""}))
+    assert helpers_for(" " * room) == ["body"]
+    assert ask({"op": "set", "text": " " * (room + 1)})["code"] == "too_long"
+
+    sentence = "｜吾輩《わがはい》は猫である。名前はまだ無い。𠮷𩸽"
+    count = room // len(sentence.encode())
+    assert helpers_for(sentence * count) == ["body", "names", None] * count

@@ -1,0 +1,62 @@
+#!/usr/bin/env python3
+"""Real processes, signals and sockets."""
+import json, os, signal, socket, stat
+from harness import announce, daemon, encode, helpers_for, status, typeset, wait_until
+
+
+def pids(name):
+    return [int(pid) for pid in open(name + ".pids").read().split()]
+
+
+def are_gone(pids):
+    return not any(os.path.exists(f"/proc/{pid}/cwd") for pid in pids)
+
+
+os.umask(0o077)
+announce("body", characters=["3041-3096", "4E00-9FFF"])
+announce("names", characters=["20BB7"])
+
+with daemon("body", "names") as process:
+    assert stat.S_IMODE(os.stat("set.sock").st_mode) == 0o700
+
+    # Helpers stay warm between passages.
+    first = pids("names")
+    assert helpers_for("𠮷田") == helpers_for("𠮷川") == ["names", "body"]
+    assert pids("names") == first
+
+    # One that's killed is restarted without being asked for, and its old coverage is forgotten.
+    announce("names", characters=["29E3D", "FA11"])
+    os.kill(first[0], signal.SIGKILL)
+    wait_until(lambda: status()[1].get("coverage", {}).get("characters") == 2)
+    assert are_gone(first)
+    assert helpers_for("𠮷田𩸽") == [None, "body", "names"]
+
+    # A client that has closed its sending side still gets its reply.
+    with socket.socket(socket.AF_UNIX) as connection:
+        connection.connect("set.sock")
+        connection.sendall(encode({"op": "set", "text": "山"}) + b"\n")
+        connection.shutdown(socket.SHUT_WR)
+        assert json.loads(connection.makefile("rb").read())["output"] == "山"
+
+    # Nothing outlives a daemon that's killed.
+    process.kill()
+    wait_until(lambda: are_gone(pids("body") + pids("names")))
+
+# The next daemon takes over the socket that was left behind.
+announce("normalizing", characters=["FA19"])
+announce("names", characters=["FA19", "20BB7"])
+with daemon("--timeout", "5s", "normalizing", "names") as process:
+    # NFC turns this old form of 神 into the usual one.
+    reply = typeset("\ufa19")
+    assert reply["output"] == "\ufa19" and reply["pieces"][0]["helper"] == "names"
+    assert reply["unavailable"] == {"normalizing": "changed the text"}
+
+    # A frozen helper is replaced, even when the piece is too large for its pipe.
+    frozen = pids("names")
+    os.kill(frozen[0], signal.SIGSTOP)
+    assert helpers_for("𠮷" * 100_000) == ["names"]
+    assert are_gone(frozen)
+
+    process.terminate()
+    assert process.wait(30) == 0
+    assert are_gone(pids("normalizing") + pids("names"))
