@@ -12,3 +12,17 @@
 4. A passage stays whole whenever one helper can handle it.
 5. A divided passage changes helper as few times as it can.
 6. A restarted helper is given nothing until it has announced its coverage again, and nothing that was planned for its old coverage.
+
+## Other rules
+- Doubtful notation refuses the whole passage: ruby that's empty, nested, unclosed on its line or has no base, and a variant marker with no character before it. A stray 》 is plain text.
+- Text is never normalized. A variant and its bare character are announced separately, and neither stands for the other.
+- Line feeds, carriage returns and tabs need no coverage. Spaces and all other characters do.
+- 々, 〆, 〇, ヶ and private-use characters count as kanji when ruby looks for its base.
+- A helper carries on for as long as it can, so text after a rare character may stay with the helper that set it. The operator's order only breaks ties.
+- Unknown features in an announcement are ignored. A bad character or variant spoils all of it. A helper's line may have up to 64 MiB.
+- A passage that no ready helper can take whole waits for any helper that's starting, but not for one that's down.
+- A helper is restarted at once after its first run, and after any run that reached a job or was ready for 10 s. Otherwise it's down, and is retried at growing intervals of up to 30 s.
+- If a helper fails, the whole passage is planned again, so a helper may be sent the same text twice.
+- A helper that declines a piece, changes its text or fails twice on one passage is passed over for all of that passage, and listed as unavailable.
+- A passage is given up after 10 minutes, or ten times `--timeout` if that's longer. At a shutdown, those in hand get about 30 s more.
+- A connection that's silent for a minute between requests is closed. The socket's file stays after the daemon ends, and the next one takes it over.
