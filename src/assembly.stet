@@ -1,11 +1,16 @@
 // Puts the helpers' results back together, as the reply to a client.
 import ./client_protocol { SetPiece, Typeset }
-import ./passage { Passage }
 import ./pieces { Offer, Piece }
-import ./unsupported
+import ./unsupported { Unsupported }
 
 // `outputs` has each piece's output, or none for one that wasn't set.
-pub fn assemble(passage: Passage, offers: [Offer], plan: [Piece], outputs: [Text?]) -> Typeset {
+pub fn assemble(
+  offers: [Offer],
+  plan: [Piece],
+  outputs: [Text?],
+  take left_out: List<Unsupported>,
+  take unavailable: Map<Text, Text>,
+) -> Typeset {
   require outputs.size == plan.size
   claim result.pieces.flat_map(piece => piece.text.bytes)
     == plan.flat_map(piece => piece.text.bytes)
@@ -19,12 +24,7 @@ pub fn assemble(passage: Passage, offers: [Offer], plan: [Piece], outputs: [Text
     set.push(SetPiece { text: piece.text, helper, output: outputs[at] })
   }
 
-  left_out = plan.filter(piece => piece.offer is none)
-  Typeset {
-    output: joined_output(set),
-    pieces: set,
-    unsupported: left_out.map(piece => unsupported.explain(passage, piece, offers)),
-  }
+  Typeset { output: joined_output(set), pieces: set, unsupported: left_out, unavailable }
 }
 
 fn joined_output(set: [SetPiece]) -> Text? {

@@ -19,7 +19,7 @@ pub data Typeset {
   output: Text?,
   pieces: List<SetPiece>,
   unsupported: List<Unsupported>,
-  unavailable: Map<Text, Text> = Map(),  // the helpers that weren't considered, and why
+  unavailable: Map<Text, Text>,  // the helpers that weren't considered, and why
 }
 
 // A piece that nobody can set has only its text.

@@ -6,6 +6,7 @@ import ./client_protocol { Typeset }
 import ./passage { Passage, Span }
 import ./pieces { Offer, Piece }
 import ./roster { Helpers }
+import ./unsupported
 
 // A piece wasn't set, so the plan that it belonged to is void.
 data Setback { helper: Text, failure: roster.Failure }
@@ -37,10 +38,8 @@ pub fn set(passage: Passage) -> Typeset {
       continue
     }
 
-    var typeset = cores.compute(() => assembly.assemble(passage, offers, plan, outputs))
-      else fail NoAnswer {}
-    typeset.unavailable = history.unavailable(states)
-    return typeset
+    left_out = cores.compute(() => unsupported.list(passage, plan, offers)) else fail NoAnswer {}
+    return assembly.assemble(offers, plan, outputs, left_out, history.unavailable(states))
   }
 }
 

@@ -11,7 +11,11 @@ pub data Unsupported {
   lacks: Map<Text, List<Text>>,  // what each helper would need
 }
 
-pub fn explain(passage: Passage, piece: Piece, offers: [Offer]) -> Unsupported {
+pub fn list(passage: Passage, plan: [Piece], offers: [Offer]) -> List<Unsupported> {
+  plan.filter(piece => piece.offer is none).map(piece => explain(passage, piece, offers))
+}
+
+fn explain(passage: Passage, piece: Piece, offers: [Offer]) -> Unsupported {
   var wanted = Set<Need>()
   for unit in passage.units[piece.first..piece.end] { wanted.extend(needs.of_span(unit.span)) }
 

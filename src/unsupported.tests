@@ -3,8 +3,7 @@ import ./samples
 fn explained(text: Str) -> List<Unsupported> {
   offers = samples.offers("body names")
   parsed = passage.parse(text)
-  left_out = pieces.divide(parsed, offers).filter(piece => piece.offer is none)
-  left_out.map(piece => explain(parsed, piece, offers))
+  list(parsed, pieces.divide(parsed, offers), offers)
 }
 
 test "each place is listed, and each missing character once in it" {
