@@ -24,18 +24,14 @@ pub fn choose(able: [List<Size>]) -> List<Size?> {
   for at, helpers in able {
     invariant route.size == at and current == latest(route, at) and is_greedy(able, route, at)
 
-    spec before = route
     if helpers.is_empty() {
       route.push(none)
     } else {
       if not (current is some(helper) and helpers.has(helper)) { current = farthest(able, at) }
       route.push(current)
     }
-
-    proof ignores_later_units(able, before, route, at)
   }
 
-  proof greedy_is_a_route(able, route, able.size)
   prove every other: List<Size?> {
     if is_route(able, other) { turns(route, able.size) <= turns(other, able.size) }
   } by {
@@ -75,8 +71,6 @@ fn reach(able: [List<Size>], helper: Size, from: Size) -> Size {
   claim result == reach_of(able, helper, from)
 
   for at in from..able.size {
-    invariant reach_of(able, helper, at) == reach_of(able, helper, from)
-
     if not able[at].is_empty() and not able[at].has(helper) { return at }
   }
 

@@ -30,23 +30,6 @@ spec fn is_greedy(able: [List<Size>], route: [Size?], count: Int) -> Bool {
   route[at] is some(helper) and is_farthest(able, helper, at)
 }
 
-proof fn ignores_later_units(able: [List<Size>], route: [Size?], longer: [Size?], count: Int) {
-  require 0 <= count <= route.size and route.is_prefix_of(longer)
-  claim latest(longer, count) == latest(route, count)
-  claim is_greedy(able, longer, count) == is_greedy(able, route, count)
-
-  if count > 0 { ignores_later_units(able, route, longer, count - 1) }
-}
-
-proof fn greedy_is_a_route(able: [List<Size>], route: [Size?], count: Int) {
-  require is_greedy(able, route, count) and count <= route.size == able.size
-  claim every i in 0..count {
-    if route[i] is some(helper) { able[i].has(helper) } else { able[i].size == 0 }
-  }
-
-  if count > 0 { greedy_is_a_route(able, route, count - 1) }
-}
-
 proof fn stays_ahead(able: [List<Size>], route: [Size?], other: [Size?], count: Int) {
   require is_greedy(able, route, count) and is_route(able, other)
   claim turns(route, count) <= turns(other, count)
@@ -59,20 +42,11 @@ proof fn stays_ahead(able: [List<Size>], route: [Size?], other: [Size?], count: 
   if count > 0 { stays_ahead(able, route, other, count - 1) }
 }
 
-proof fn reaches_the_end(able: [List<Size>], helper: Size, from: Int) {
-  require 0 <= from <= able.size and every helpers in able { helpers.has(helper) }
-  claim reach_of(able, helper, from) == able.size
-  decreases able.size - from
-
-  if from < able.size { reaches_the_end(able, helper, from + 1) }
-}
-
 proof fn stays_whole(able: [List<Size>], route: [Size?], helper: Size, count: Int) {
   require is_greedy(able, route, count) and count <= route.size
   require every helpers in able { helpers.has(helper) }
   claim every i in 0..count { route[i] is not none and route[i] == route[0] }
   claim count == 0 or (route[0] is some(first) and reach_of(able, first, count) == able.size)
 
-  reaches_the_end(able, helper, 0)
   if count > 0 { stays_whole(able, route, helper, count - 1) }
 }
