@@ -65,11 +65,11 @@ A helper that ends, writes anything else or takes longer than `--timeout` (30s) 
 ## What's proved
 
 - The pieces of a reply rejoin to exactly the passage.
-- A passage is only cut between the units that it was read into. Reading it into units that keep each character with its marker and its ruby is only tested.
+- The plan for a passage only cuts between the units that it was read into. Reading it into units that keep each character with its marker and its ruby is only tested.
 - A plan gives a helper only units whose needs its coverage meets, and leaves out only those that no available helper's does. Working out those needs, and reading and looking up a coverage, are only tested.
 - A plan keeps a passage whole whenever one available helper meets all its needs.
 - Given who can set each unit, no choice of helpers has fewer changes than the one that's made. That a reply follows that choice is only tested.
 - A helper's reply is accepted just when it has the right id, an output, no error, and the very text and ruby that it was sent. The daemon can't see into the output, so it trusts the helper to have drawn what it says.
 - Only helpers that are marked ready are offered, and withdrawing one unmarks it. Its next announcement replaces its coverage, and begins with no jobs waiting. Noticing that it has ended is only tested.
 
-Everything else is only tested, including JSON, sockets, processes and retries. The tests in src/ run the daemon on a simulated machine, with helpers that misbehave. Those in test/ use real processes and signals, and compare random passages with a model that tries every route.
+Everything else is only tested, including carrying out a plan, JSON, sockets, processes and retries. The tests in src/ run the daemon on a simulated machine, with helpers that misbehave. Those in test/ use real processes and signals, and compare random passages with a model that tries every route.
