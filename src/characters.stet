@@ -3,6 +3,8 @@ import unicode
 
 // A variation selector, which picks one exact shape of the character before it.
 pub fn is_variant_marker(c: Char) -> Bool {
+  claim result == is_selector(Int(c))
+
   Int(c) is 0xFE00..=0xFE0F | 0xE0100..=0xE01EF | 0x180B..=0x180D | 0x180F
 }
 
@@ -52,4 +54,11 @@ pub fn clusters(text: Str) -> List<Str> {
 
   if start < text.size { found.push(text[start..]) }
   found
+}
+
+// Unicode's Variation_Selector property.
+pub spec fn is_selector(code: Int) -> Bool {
+  (0x180B <= code <= 0x180F and code != 0x180E)
+    or 0xFE00 <= code <= 0xFE0F
+    or 0xE0100 <= code <= 0xE01EF
 }

@@ -31,3 +31,9 @@ test "a bad variant spoils the announcement" {
   entry = each("845B", "845B 845C", "845B E0100 E0101", " E0100")
   expect Coverage.of(Announcement { characters: [], variants: [entry] }) fails BadEntry { .. }
 }
+
+test "ranges may overlap, repeat and come in any order" {
+  coverage = Coverage.of(Announcement { characters: ["7F-C0", "3F-40", "80-81", "3F"] })
+  code = u8(each(0..256))
+  expect coverage.meets(:character(Char(code))) == (code is 0x3F | 0x40 | 0x7F..=0xC0)
+}
