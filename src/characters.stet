@@ -24,12 +24,15 @@ pub fn is_western(c: Char) -> Bool {
 }
 
 pub fn first_char(text: Str) -> Char {
+  claim utf8_chars(text).first() == Int(result)
+
   for c in text.chars { return c }
   panic("the text isn't empty")
 }
 
 // Whether two neighbors are drawn as one thing, so that a change of font between them would show.
 fn stay_together(before: Char, after: Char) -> Bool {
+  if is_variant_marker(after) { return true }
   match before {
     '—' | '―' | '─' | '‥' | '…' => after == before
     '〳' | '〴' => after == '〵'
@@ -40,8 +43,19 @@ fn stay_together(before: Char, after: Char) -> Bool {
 // Divides text that has no ruby into its smallest safe parts. A cluster is a character with its
 // variant marker and accents, a Western word or number, or a long dash, leader or repeat mark.
 pub fn clusters(text: Str) -> List<Str> {
+  claim result.flat_map(cluster => cluster.bytes) == text.bytes
+  claim every cluster in result { cluster.size > 0 }
+
+  // There's never a cut before a variant marker.
+  claim every i in 1..result.size { not begins_with_marker(result[i]) }
+
   var found = List<Str>(), start = 0, at = 0, previous: Char? = none
   for grapheme in unicode.graphemes(text) {
+    invariant 0 <= start <= at <= text.size and _rest.rest.bytes == text.bytes[at..]
+    invariant (previous is none) == (at == 0) and (at == 0 or start < at)
+    invariant found.flat_map(cluster => cluster.bytes) == text.bytes[..start]
+    invariant found.size == 0 or not begins_with_marker(text.bytes[start..])
+
     current = first_char(grapheme)
     if previous is some(before) and not stay_together(before, current) {
       found.push(text[start..at])
@@ -61,4 +75,8 @@ pub spec fn is_selector(code: Int) -> Bool {
   (0x180B <= code <= 0x180F and code != 0x180E)
     or 0xFE00 <= code <= 0xFE0F
     or 0xE0100 <= code <= 0xE01EF
+}
+
+pub spec fn begins_with_marker(text: [u8]) -> Bool {
+  utf8_chars(text).first() is some(code) and is_selector(code)
 }

@@ -5,6 +5,24 @@ test "a variant marker or an accent stays with its character" {
   expect divided("神\u{FE00}か\u{309A}ｶﾞ") == "神\u{FE00}/か\u{309A}/ｶﾞ"
 }
 
+test "not even a control character is parted from a variant marker" {
+  expect divided("\u{200B}\u{E0100}A\n\u{FE00}B") == "\u{200B}\u{E0100}/A/\n\u{FE00}/B"
+}
+
+test "the variant markers are Unicode's variation selectors" {
+  ranges = unicode.property_ranges("Variation_Selector") else panic("Unicode has that property")
+  var selectors = List<Int>(), markers = List<Int>()
+  for range in ranges.chunks(2) {
+    for code in range[0]..=range[1] { selectors.push(code) }
+  }
+
+  for code in 0..=0x10FFFF {
+    if Char.of(u32(code)) is some(c) and is_variant_marker(c) { markers.push(code) }
+  }
+
+  expect markers == selectors
+}
+
 test "a Western word or number is one cluster" {
   expect divided("第12回Dvořák 3.14!?") == "第/12/回/Dvořák/ /3.14!?"
   expect divided("ＮＨＫ") == "Ｎ/Ｈ/Ｋ"
