@@ -29,3 +29,9 @@ test "two digits or marks share a square, and other Western text lies sideways" 
   expect layout_of(each("12", "!?")) == :tate_chu_yoko
   expect layout_of(each("123", "1.", "of", "Dvořák", "(")) == :sideways
 }
+
+test "a marker belongs to the character just before it, wherever that is in a cluster" {
+  expect labels("1\u{FE00}0\u{FE00}") == "U+0031 U+FE00, U+0030 U+FE00, sideways"
+  expect labels("葛\n\u{E0100}") == "U+845B, U+E0100"
+  expect labels("神", "神\u{FE00}") == "U+795E, U+795E U+FE00, ruby"
+}

@@ -1,5 +1,6 @@
 // Divides a passage among the helpers that are on offer.
-import ./coverage { Coverage }
+import ./characters { is_selector }
+import ./coverage { Announcement, Coverage }
 import ./needs
 import ./passage { Passage, Span }
 import ./routing
@@ -91,4 +92,29 @@ spec fn is_whole_units(passage: Passage, piece: Piece) -> Bool {
 
 spec fn follows(route: [Size?], piece: Piece) -> Bool {
   piece.end <= route.size and every i in piece.first..piece.end { route[i] == piece.offer }
+}
+
+// No look-alikes: a helper can't set a span unless it announced each character of the base and of
+// the ruby, and where a variant marker follows one, that very variant.
+pub proof fn each_character_was_announced(
+  announcement: Announcement,
+  offer: Offer,
+  span: Span,
+  text: Str,
+  at: Size,
+  c: Char,
+  next: Char,
+) {
+  spec codes = utf8_chars(text)
+
+  require Coverage.of(announcement) returns announced and identical(offer.coverage, announced)
+  require span.text == text or span.ruby == text
+  require codes.get(at) == Int(c) and needs.is_drawn(Int(c)) and not is_selector(Int(c))
+  require (codes.get(at + 1) else 0) == Int(next)
+
+  claim if can_set(offer, span) {
+    announcement.includes(if is_selector(Int(next)) { :variant(c, next) } else { :character(c) })
+  }
+
+  needs.no_character_is_missed(codes, at)
 }
