@@ -3,8 +3,10 @@
 //     漢字《かんじ》        ruby on the run of kanji before it
 //     ｜base《reading》     ruby on everything after the bar
 //     ｜｜ and ｜《         a plain ｜ or 《
+part passage_proof
+
 import unicode
-import ./characters { first_char }
+import ./characters { begins_with_marker, first_char }
 
 // Something to set, with the notation taken off.
 pub data Span { text: Text, ruby: Text? = none }
@@ -13,8 +15,12 @@ pub data Span { text: Text, ruby: Text? = none }
 // goes on until the next one begins.
 pub data Unit { start: Size, span: Span }
 
-pub data Passage { text: Text, units: List<Unit> }
+pub type Passage { pub readonly text: Text, pub readonly units: List<Unit> }
   where if units.is_empty() { text.is_empty() } else { units[0].start == 0 }
+  // Each unit has the very characters and ruby of its part of the text.
+  claim every i in 0..@units.size { is_read_exactly(@text, @units, i) }
+  // Ruby that has no ｜ takes the whole run of kanji before it.
+  claim every i in 1..@units.size { not divides_base(@text, @units[i - 1], @units[i]) }
 
 // Returns the byte where a unit begins. The one after the last begins at the end.
 pub fn Passage.start_of(self, unit: Size) -> Size {
@@ -50,9 +56,12 @@ pub data BadNotation { at: Size, problem: Problem }
 pub fn parse(text: Str) -> Passage {
   claim if succeeds { result.text == text }
 
-  check_markers(text)
-  var reader = Reader { clusters: characters.clusters(text) }, units = List<Unit>()
+  clusters = characters.clusters(text)
+  check_markers(clusters)
+  var reader = Reader { clusters }, units = List<Unit>()
   while reader.peek() is some(cluster) {
+    invariant reader.whole() == text.bytes and is_reading(reader.done(), units)
+
     match cluster {
       "｜" => units.push(reader.read_after_bar())
       "《" => {
@@ -63,34 +72,86 @@ pub fn parse(text: Str) -> Passage {
     }
   }
 
+  prove reader.done() == text.bytes
+  prove every i in 0..units.size { is_read_exactly(text, units, i) } by {
+    each_unit_is_read(text, units, i)
+  }
+
+  prove every i in 1..units.size { not divides_base(text, units[i - 1], units[i]) } by {
+    each_unit_is_read(text, units, i)
+  }
+
   Passage { text, units }
 }
 
-fn is_notation(c: Char) -> Bool { c is '｜' | '《' | '》' }
+fn is_notation(c: Char) -> Bool {
+  claim result == is_sign(Int(c))
+
+  c is '｜' | '《' | '》'
+}
 
 fn ends_line(c: Char) -> Bool { Int(c) is 0x0A..=0x0D | 0x85 | 0x2028 | 0x2029 }
 
 // After this check, each sign of the notation is a cluster by itself, and each variant marker is in
 // the cluster of a character that will be set.
-fn check_markers(text: Str) {
-  var at = 0
-  for grapheme in unicode.graphemes(text) {
+fn check_markers(clusters: [Str]) {
+  proved require every cluster in clusters { cluster.size > 0 }
+  claim if succeeds {
+    every cluster in clusters { is_sign_or_plain(cluster) }
+  }
+
+  var at: Size = 0
+  for cluster in clusters {
+    check_cluster(cluster, at)
+    at += cluster.size
+  }
+}
+
+fn check_cluster(cluster: Str, start: Size) {
+  proved require cluster.size > 0
+  claim if succeeds { is_sign_or_plain(cluster) }
+
+  var at = start
+  for grapheme in unicode.graphemes(cluster) {
+    invariant (at == start and _rest.rest.bytes == cluster.bytes) or not begins_with_marker(cluster)
+
     if characters.is_variant_marker(first_char(grapheme)) {
       fail BadNotation { at, problem: :lone_marker }
     }
 
-    if grapheme.char_count() > 1 and grapheme.char_list().any(is_notation) {
-      fail BadNotation { at, problem: :marked_notation }
-    }
-
     at += grapheme.size
   }
+
+  prove not begins_with_marker(cluster)
+  if cluster.char_count() > 1 and cluster.char_list().any(is_notation) {
+    fail BadNotation { at: start, problem: :marked_notation }
+  }
+
+  proof utf8_chars_size(cluster)
+  proof lone_sign(cluster)
 }
 
 // Removes the kanji at the end that have no ruby yet, and returns them as one unit.
 fn pop_kanji(edit units: List<Unit>) -> Unit? {
+  claim every text: List<u8> {
+    if is_reading(text, old units) and result is some(base) {
+      base.start <= text.size
+        and is_reading(text[..base.start], units)
+        and text[base.start..] == base.span.text.bytes
+        and is_plain(base.span.text)
+    }
+  }
+
+  claim if units.last() is some(last) { not is_kanji_without_ruby(last.span) }
+
   var first = units.size
   while first > 0 and units[first - 1].span.is_bare_kanji() { first -= 1 }
+  prove every text: List<u8> {
+    if is_reading(text, units) and first < units.size { is_plain_from(text, units, first) }
+  } by {
+    kanji_are_plain(text, units, first)
+  }
+
   kanji = units.split_off(first)
   start = (try kanji.first()).start
   Unit { start, span: Span { text: kanji.map(unit => unit.span.text).join("") } }
@@ -100,10 +161,15 @@ fn Span.is_bare_kanji(self) -> Bool { @ruby is none and characters.is_kanji(firs
 
 // `next` counts the clusters that have been read, and `at` their bytes.
 type Reader { clusters: List<Str>, next: Size = 0, at: Size = 0 }
+  claim every cluster in @clusters { is_sign_or_plain(cluster) }
+  claim @next <= @clusters.size and @at == joined(@clusters[..@next]).size
+  claim every method { @clusters == old @clusters }
 
 fn Reader.peek(self) -> Str? { @clusters.get(@next) }
 
 fn Reader.advance(edit self) -> Text {
+  claim result == old @peek() and @done() == old @done() + result.bytes
+
   cluster: Text = @clusters[@next]
   @next += 1
   @at += cluster.size
@@ -111,6 +177,8 @@ fn Reader.advance(edit self) -> Text {
 }
 
 fn Reader.skip(edit self, sign: Str) -> Bool {
+  claim if result { @done() == old @done() + sign.bytes }
+
   if @peek() != sign { return false }
   _ = @advance()
   true
@@ -118,8 +186,16 @@ fn Reader.skip(edit self, sign: Str) -> Bool {
 
 // Reads up to the next sign of the notation, or the end of the line.
 fn Reader.read_plain(edit self) -> Text {
+  claim @done() == old @done() + result.bytes
+  claim if result.is_empty() { @next == old @next } else { is_plain(result) }
+
   var plain = ""
   while @peek().map(first_char) is some(c) and not is_notation(c) and not ends_line(c) {
+    invariant @clusters == old @clusters and @done() == old @done() + plain.bytes
+    invariant if plain.is_empty() { @next == old @next } else { is_plain(plain) }
+
+    prove is_plain(@clusters[@next])
+    proof utf8_chars_join(plain, @clusters[@next])
     plain.add(@advance())
   }
 
@@ -128,6 +204,14 @@ fn Reader.read_plain(edit self) -> Text {
 
 // Reads from a ｜ to the end of what it introduces.
 fn Reader.read_after_bar(edit self) -> Unit {
+  proved require @peek() == "｜"
+  claim if succeeds {
+    result.start == old @at
+      and is_span(result.span)
+      and (result.span.ruby is not none or result.span.text is "｜" | "《")
+      and @done() == old @done() + "｜".bytes + written(result.span)
+  }
+
   start = @at
   _ = @advance()
   if @peek() is some("｜" | "《") { return Unit { start, span: Span { text: @advance() } } }
@@ -139,10 +223,69 @@ fn Reader.read_after_bar(edit self) -> Unit {
 
 // Reads from a 《 to its 》.
 fn Reader.read_ruby(edit self) -> Text {
+  proved require @peek() == "《"
+  claim if succeeds {
+    is_plain(result) and @done() == old @done() + "《".bytes + result.bytes + "》".bytes
+  }
+
   start = @at
   _ = @advance()
   ruby = @read_plain()
   if not @skip("》") { fail BadNotation { at: start, problem: :unclosed_ruby } }
   if ruby.is_empty() { fail BadNotation { at: start, problem: :empty_ruby } }
   ruby
+}
+
+// Whether the text from unit i to the next is the notation for its span.
+spec fn is_read_exactly(text: [u8], units: [Unit], i: Int) -> Bool {
+  unit = units.get(i) else return false
+  end = if i + 1 < units.size { units[i + 1].start } else { text.size }
+  unit.start < end <= text.size and is_notation_for(text[unit.start..end], unit.span)
+}
+
+// The notation at the top of this file, from the writer's side.
+spec fn is_notation_for(source: [u8], span: Span) -> Bool {
+  (bare, barred) = (written(span), "｜".bytes + written(span))
+  if not is_span(span) { return false }
+  if span.ruby is not none { return source == bare or source == barred }
+  source == if span.text is "｜" | "《" { barred } else { bare }
+}
+
+spec fn written(span: Span) -> [u8] {
+  if span.ruby is some(ruby) {
+    span.text.bytes + "《".bytes + ruby.bytes + "》".bytes
+  } else {
+    span.text.bytes
+  }
+}
+
+spec fn is_span(span: Span) -> Bool {
+  if span.ruby is some(ruby) {
+    is_plain(span.text) and is_plain(ruby)
+  } else {
+    is_sign_or_plain(span.text)
+  }
+}
+
+spec fn is_sign_or_plain(text: [u8]) -> Bool {
+  text == "｜".bytes or text == "《".bytes or text == "》".bytes or is_plain(text)
+}
+
+// Some text that has no notation, and has the character of each of its variant markers.
+spec fn is_plain(text: [u8]) -> Bool {
+  utf8_chars(text).size > 0
+    and not begins_with_marker(text)
+    and every code in utf8_chars(text) { not is_sign(code) }
+}
+
+spec fn is_sign(code: Int) -> Bool { code == Int('｜') or code == Int('《') or code == Int('》') }
+
+spec fn divides_base(text: [u8], before: Unit, after: Unit) -> Bool {
+  is_kanji_without_ruby(before.span)
+    and after.span.ruby is not none
+    and not appears_at(text, "｜", after.start)
+}
+
+spec fn is_kanji_without_ruby(span: Span) -> Bool {
+  span.ruby is none and span.text.chars.remaining().first() is some(c) and characters.is_kanji(c)
 }
