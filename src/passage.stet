@@ -29,9 +29,27 @@ pub fn Passage.start_of(self, unit: Size) -> Size {
 
 // Returns what a helper is sent for the units `first..end`. Neighbors without ruby share one span.
 pub fn Passage.spans(self, first: Size, end: Size) -> List<Span> {
+  require first <= end <= @units.size
+
+  // Nothing is lost, added or moved, and each ruby is on just its own base.
+  claim result.flat_map(span => contents(span))
+    == @units[first..end].flat_map(unit => contents(unit.span))
+
+  // No span parts a variant marker from its character.
+  claim every span in result {
+    begins_with_character(span.text)
+      and (span.ruby is none or begins_with_character(span.ruby else ""))
+  }
+
   var spans = List<Span>()
-  for unit in @units[first..end] {
+  for at, unit in @units[first..end] {
+    invariant spans.flat_map(span => contents(span))
+      == @units[first..end][..at].flat_map(done => contents(done.span))
+
+    prove is_read_exactly(@text, @units, first + at)
+    prove begins_with_character(unit.span.text)
     if unit.span.ruby is none and edit spans.last() is some(last) and last.ruby is none {
+      proof utf8_chars_join(last.text, unit.span.text)
       last.text.add(unit.span.text)
     } else {
       spans.push(unit.span)
@@ -236,6 +254,42 @@ fn Reader.read_ruby(edit self) -> Text {
   ruby
 }
 
+// What a span has, in a form that doesn't depend on where text without ruby is divided.
+pub spec type Content = byte(u8) | with_ruby(Span)
+
+pub spec fn contents(span: Span) -> List<Content> {
+  if span.ruby is none {
+    span.text.bytes.map(byte => Content.byte(byte))
+  } else {
+    [:with_ruby(span)]
+  }
+}
+
+// A passage can be cut before any unit without taking a variant marker or ruby from its character.
+pub proof fn cuts_are_safe(passage: Passage, first: Size, end: Size) {
+  spec (from, to) = (passage.start_of(first), passage.start_of(end))
+
+  require first < end <= passage.units.size
+
+  claim from < to <= passage.text.size and stands_alone(passage.text.bytes[from..to])
+
+  (text, next) = (passage.text.bytes, passage.start_of(first + 1))
+  starts_ascend(passage, first + 1, end)
+  prove is_read_exactly(text, passage.units, first)
+  notation_stands_alone(text[from..next], passage.units[first].span, text[next..to])
+  prove text[from..to] == text[from..next] + text[next..to]
+}
+
+// Whether some of a passage's text has neither a variant marker nor ruby that's left over from the
+// text before it.
+pub spec fn stands_alone(text: [u8]) -> Bool {
+  begins_with_character(text) and utf8_chars(text)[0] != Int('《')
+}
+
+spec fn begins_with_character(text: [u8]) -> Bool {
+  utf8_chars(text).size > 0 and not begins_with_marker(text)
+}
+
 // Whether the text from unit i to the next is the notation for its span.
 spec fn is_read_exactly(text: [u8], units: [Unit], i: Int) -> Bool {
   unit = units.get(i) else return false
@@ -273,9 +327,7 @@ spec fn is_sign_or_plain(text: [u8]) -> Bool {
 
 // Some text that has no notation, and has the character of each of its variant markers.
 spec fn is_plain(text: [u8]) -> Bool {
-  utf8_chars(text).size > 0
-    and not begins_with_marker(text)
-    and every code in utf8_chars(text) { not is_sign(code) }
+  begins_with_character(text) and every code in utf8_chars(text) { not is_sign(code) }
 }
 
 spec fn is_sign(code: Int) -> Bool { code == Int('｜') or code == Int('《') or code == Int('》') }
