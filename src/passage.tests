@@ -80,3 +80,50 @@ test "whatever is accepted keeps its markers and its ruby" (picks: List<u8>) {
     expect first_char(text[unit.start..]) is not '\u{E0100}' | '《'
   }
 }
+
+// README.md's notation, read a character at a time, for the alphabet of the test below. It gives
+// none for a passage that has to be refused.
+fn model_spans(text: Str) -> List<Span>? {
+  strays = ["\n", "｜", "《", "》"].map(before => "{before}\u{E0100}")
+  if strays.any(stray => "\n{text}".contains(stray)) { return none }
+
+  var spans = List<Span>(), rest = text
+  while rest.chars.first() is some(c) {
+    (kanji, after_kanji) = unicode.split_prefix_where(rest, next => next is '葛' | '\u{E0100}')
+    after = rest[c.utf8_size()..]
+    if c == '｜' and after.chars.first() is some('｜' | '《') {
+      spans.push(Span { text: after[..3] })
+      rest = after[3..]
+    } else if c == '｜' or after_kanji.starts_with("《") {
+      (base, after_base) = rest.trim_prefix("｜").cut_text("《")
+      (ruby, after_ruby) = (try after_base).cut_text("》")
+      if not (is_model_word(base) and is_model_word(ruby)) { return none }
+      spans.push(Span { text: base, ruby })
+      rest = try after_ruby
+    } else {
+      (markers, after_markers) = unicode.split_prefix_where(after, next => next == '\u{E0100}')
+      spans.push(Span { text: "{c}{markers}" })
+      rest = after_markers
+    }
+  }
+
+  spans
+}
+
+fn is_model_word(text: Str) -> Bool {
+  not text.is_empty() and text.chars.all(c => c is '葛' | 'あ' | '\u{E0100}')
+}
+
+// The claims would hold of a `parse` that refused everything.
+test "every short passage is read, or refused, as the model says" {
+  alphabet = ["", "葛", "あ", "｜", "《", "》", "《あ》", "\u{E0100}", "\n"]
+  for number in 0..alphabet.size.pow(5) {
+    var text = ""
+    for place in 0..5 {
+      text.add(alphabet[number / alphabet.size.pow(place) % alphabet.size])
+    }
+
+    found: List<Span>? = some(spans_of(text)) catch BadNotation(_) { none }
+    expect (text, found) == (text, model_spans(text))
+  }
+}
