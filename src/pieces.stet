@@ -1,9 +1,11 @@
 // Divides a passage among the helpers that are on offer.
+part pieces_proof
+
 import ./characters { is_selector }
 import ./coverage { Announcement, Coverage }
 import ./needs
 import ./passage { Passage, Span }
-import ./routing
+import ./routing { latest, turns }
 
 // A helper that's ready. `number` is different for each announcement, even of the same helper.
 pub data Offer { number: Int, name: Text, coverage: Frozen<Coverage> }
@@ -16,26 +18,28 @@ pub fn divide(passage: Passage, offers: [Offer]) -> List<Piece> {
   // The pieces rejoin to exactly the original text, and each is a whole number of units.
   claim result.flat_map(piece => piece.text.bytes) == passage.text.bytes
   claim every piece in result { is_whole_units(passage, piece) }
+  claim takes_units_in_order(result, passage.units.size)
 
   // A helper is only given what it can set, and only what nobody can set is left out.
-  claim every piece in result {
-    every i in piece.first..piece.end {
-      if piece.offer is some(offer) {
-        offer < offers.size and can_set(offers[offer], passage.units[i].span)
-      } else {
-        every offer in offers { not can_set(offer, passage.units[i].span) }
-      }
-    }
-  }
+  claim every piece in result { is_well_placed(passage, offers, piece) }
 
   // A passage stays whole whenever one helper can handle it.
   claim every offer in offers {
     if every unit in passage.units { can_set(offer, unit.span) } { result.size <= 1 }
   }
 
+  // The pieces change helper as few times as they can, and are only cut where they have to be.
+  claim no_route_beats(passage, offers, turns(result.map(piece => piece.offer), result.size))
+  claim every i in 1..result.size { result[i - 1].offer != result[i].offer }
+
   var able = List<List<Size>>()
   for unit in passage.units { able.push(who_can_set(offers, unit.span)) }
-  cut(passage, routing.choose(able))
+  route = routing.choose(able)
+  prove every other: List<Size?> {
+    if is_possible(passage, offers, other) { routing.is_route(able, other) }
+  }
+
+  cut(passage, route)
 }
 
 fn can_set(offer: Offer, span: Span) -> Bool {
@@ -62,10 +66,15 @@ fn cut(passage: Passage, route: [Size?]) -> List<Piece> {
   claim result.flat_map(piece => piece.text.bytes) == passage.text.bytes
   claim every piece in result { is_whole_units(passage, piece) and follows(route, piece) }
   claim if every offer in route { offer == route[0] } { result.size <= 1 }
+  claim takes_units_in_order(result, route.size)
+  claim every i in 1..result.size { result[i - 1].offer != result[i].offer }
+  claim turns(result.map(piece => piece.offer), result.size) == turns(route, route.size)
 
   var pieces = List<Piece>(), first: Size = 0
   for at, offer in route {
     invariant first <= at and (first == at or at < route.size)
+    invariant takes_units_in_order(pieces, first)
+    invariant if pieces.last() is some(last) and first < route.size { last.offer != route[first] }
     invariant every i in first..at { route[i] == route[at] }
     invariant pieces.flat_map(piece => piece.text.bytes)
       == passage.text.bytes[..passage.start_of(first)]
@@ -80,10 +89,44 @@ fn cut(passage: Passage, route: [Size?]) -> List<Piece> {
     first = end
   }
 
+  proof turns_of_pieces(route, pieces, pieces.size)
   pieces
 }
 
-spec fn is_whole_units(passage: Passage, piece: Piece) -> Bool {
+pub spec fn is_well_placed(passage: Passage, offers: [Offer], piece: Piece) -> Bool {
+  piece.end <= passage.units.size
+    and every i in piece.first..piece.end { may_go_to(offers, piece.offer, passage.units[i].span) }
+}
+
+// A span goes to a helper that can set it, or to none if there's no such helper.
+spec fn may_go_to(offers: [Offer], chosen: Size?, span: Span) -> Bool {
+  if chosen is some(offer) {
+    offer < offers.size and can_set(offers[offer], span)
+  } else {
+    every offer in offers { not can_set(offer, span) }
+  }
+}
+
+spec fn is_possible(passage: Passage, offers: [Offer], route: [Size?]) -> Bool {
+  route.size == passage.units.size
+    and every i, unit in passage.units { may_go_to(offers, route[i], unit.span) }
+}
+
+// Whether every way to set the passage has a helper take over at least `count` times.
+pub spec fn no_route_beats(passage: Passage, offers: [Offer], count: Int) -> Bool {
+  every route: List<Size?> {
+    if is_possible(passage, offers, route) { count <= turns(route, route.size) }
+  }
+}
+
+// Whether each of the first `count` units is in one piece.
+spec fn takes_units_in_order(pieces: [Piece], count: Int) -> Bool {
+  (pieces.last()?.end else 0) == count and every i, piece in pieces {
+    piece.first == if i == 0 { 0 } else { pieces[i - 1].end }
+  }
+}
+
+pub spec fn is_whole_units(passage: Passage, piece: Piece) -> Bool {
   (from, to) = (passage.start_of(piece.first), passage.start_of(piece.end))
   piece.first < piece.end <= passage.units.size
     and from <= to <= passage.text.size

@@ -85,14 +85,14 @@ pub spec fn is_route(able: [List<Size>], route: [Size?]) -> Bool {
 }
 
 // The last helper that the first `count` units have.
-spec fn latest(route: [Size?], count: Int) -> Size? {
+pub spec fn latest<Helper: Exact + Equal>(route: [Helper?], count: Int) -> Helper? {
   if count <= 0 or count > route.size { return none }
   if route[count - 1] is none { latest(route, count - 1) } else { route[count - 1] }
 }
 
 // How many times a helper takes over in the first `count` units. To carry on after a unit that's
 // left out is not to take over.
-spec fn turns(route: [Size?], count: Int) -> Int {
+pub spec fn turns<Helper: Exact + Equal>(route: [Helper?], count: Int) -> Int {
   if count <= 0 or count > route.size { return 0 }
   turns(route, count - 1) + if latest(route, count) == latest(route, count - 1) { 0 } else { 1 }
 }
