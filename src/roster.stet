@@ -52,15 +52,32 @@ pub type Roster {
   last_announcement: Int = 0,
   last_job: Int = 0,
 }
-  claim every _, state in @helpers {
-    if state is :ready(offer) { offer.number <= @last_announcement }
+  claim every name, state in @helpers {
+    if state is :ready(offer) { offer.number <= @last_announcement and offer.name == name }
   }
   claim every job in @jobs {
     if job.stage is :waiting(_) { job.announcement <= @last_announcement }
   }
-  claim every method { @last_announcement >= old @last_announcement }
+  // No id is used twice, so one passage can't get another's output.
+  claim every i, job in @jobs {
+    job.id <= @last_job and every j in 0..i { @jobs[j].id < job.id }
+  }
+  claim every method {
+    @last_announcement >= old @last_announcement and @last_job >= old @last_job
+  }
+  claim every method except [announce, withdraw] { identical(@helpers, old @helpers) }
+  // Only `submit` gives a job its spans, and only `finish` gives it output.
+  claim every method except [submit] {
+    every job in @jobs { job.stage is not :waiting(_) or (old @jobs).has(job) }
+  }
+  claim every method except [finish] {
+    every job in @jobs { job.stage is not :done(:set(_)) or (old @jobs).has(job) }
+  }
 
 pub fn Roster.new(names: [Text]) -> Roster {
+  claim every name: Text { result.helpers.has(name) == names.has(name) }
+  claim every _, state in result.helpers { state is :absent(:starting) }
+
   var helpers = Map<Text, State>()
   for name in names { helpers[name] = :absent(:starting) }
   Roster { helpers }
@@ -73,6 +90,7 @@ pub fn Roster.announce(edit self, name: Str, coverage: Frozen<Coverage>) -> Int 
   claim @helpers.get(name) is some(:ready(offer))
     and offer.number == result
     and identical(offer.coverage, coverage)
+  claim changes_only(name, old @helpers, @helpers)
 
   @last_announcement += 1
   @helpers[name] = :ready(Offer { number: @last_announcement, name, coverage })
@@ -82,7 +100,12 @@ pub fn Roster.announce(edit self, name: Str, coverage: Frozen<Coverage>) -> Int 
 
 // Forgets all that a helper announced, and ends the jobs that it hasn't finished.
 pub fn Roster.withdraw(edit self, name: Str, reason: Str, absence: Absence) {
-  claim @helpers.get(name) is some(:absent(_))
+  claim @helpers.get(name) is some(:absent(now)) and now == absence
+  claim if (old @helpers).get(name) is some(:ready(offer)) {
+    every job in @jobs { job.announcement != offer.number or job.stage is :done(_) }
+  }
+
+  claim changes_only(name, old @helpers, @helpers)
 
   if @helpers.get(name) is some(:ready(offer)) {
     for edit job in @jobs {
@@ -101,6 +124,9 @@ pub fn Roster.offers(self) -> List<Offer> {
     any _, state in @helpers { state is :ready(current) and identical(current, offer) }
   }
 
+  // Every helper that's ready is offered, in order of preference.
+  claim identical(result, ready_in(@helpers))
+
   var offers = List<Offer>()
   for _, state in @helpers {
     if state is :ready(offer) { offers.push(offer) }
@@ -117,6 +143,18 @@ pub fn Roster.is_starting(self, name: Str) -> Bool {
 
 // Adds a job, and returns its id. The caller has to `forget` it afterward.
 pub fn Roster.submit(edit self, announcement: Int, take spans: List<Span>) -> Int {
+  claim old @last_job < result and @jobs.size > 0 and @jobs[..@jobs.size - 1] == old @jobs
+
+  // It waits with these spans, unless the announcement has been withdrawn.
+  claim @jobs.last() is some(job)
+    and job.id == result
+    and job.announcement == announcement
+    and if any offer in ready_in(@helpers) { offer.number == announcement } {
+      job.stage == :waiting(spans)
+    } else {
+      job.stage == :done(:failed(:stale))
+    }
+
   is_current = @helpers.any((_, state) => state is :ready(offer) and offer.number == announcement)
   stage: Stage = if is_current { :waiting(spans) } else { :done(:failed(:stale)) }
   @last_job += 1
@@ -150,13 +188,37 @@ pub fn Roster.next_job(edit self, announcement: Int) -> Request? {
 }
 
 pub fn Roster.finish(edit self, id: Int, take outcome: Outcome) {
+  claim @jobs
+    == (old @jobs).map(job => if job.id == id { Job { ..job, stage: :done(outcome) } } else { job })
+
   edit job = @jobs.first_where(job => job.id == id) else return  // Its connection has given up.
   job.stage = :done(outcome)
   job_ended.derive(id).wake_all()
 }
 
 pub fn Roster.outcome(self, id: Int) -> Outcome? {
+  claim every ended: Outcome { (result == ended) == @has_ended(id, ended) }
+
   if @jobs.first_where(job => job.id == id)?.stage is some(:done(outcome)) { outcome } else { none }
 }
 
-pub fn Roster.forget(edit self, id: Int) { @jobs.retain(job => job.id != id) }
+pub fn Roster.forget(edit self, id: Int) {
+  claim @jobs == (old @jobs).filter(job => job.id != id)
+
+  @jobs.retain(job => job.id != id)
+}
+
+spec fn Roster.has_ended(self, id: Int, outcome: Outcome) -> Bool {
+  any job in @jobs { job.id == id and job.stage == :done(outcome) }
+}
+
+spec fn ready_in(states: Map<Text, State>) -> List<Offer> {
+  states.entry_list()
+    .filter_map(entry => if entry.value is :ready(offer) { some(offer) } else { none })
+}
+
+spec fn changes_only(name: Str, before: Map<Text, State>, after: Map<Text, State>) -> Bool {
+  every other: Text {
+    other == name or identical(after.get(other), before.get(other))
+  }
+}
