@@ -1,6 +1,6 @@
 // Explains why a piece was left out, so that someone can tell which font to add.
 import ./needs { Need }
-import ./passage { Passage }
+import ./passage { Passage, Unit }
 import ./pieces { Offer, Piece }
 
 pub data Unsupported {
@@ -12,13 +12,23 @@ pub data Unsupported {
 }
 
 pub fn list(passage: Passage, plan: [Piece], offers: [Offer]) -> List<Unsupported> {
+  // Each piece that has no helper is listed, in order, and no other is.
+  claim result.map(place => (place.at, place.text)) == without_helper(passage, plan)
+
   plan.filter(piece => piece.offer is none).map(piece => explain(passage, piece, offers))
 }
 
 fn explain(passage: Passage, piece: Piece, offers: [Offer]) -> Unsupported {
-  var wanted = Set<Need>()
-  for unit in passage.units[piece.first..piece.end] { wanted.extend(needs.of_span(unit.span)) }
+  claim result.at == passage.start_of(piece.first) and result.text == piece.text
 
+  // What's called missing is just what the piece needs and no helper has.
+  claim every label: Text {
+    result.missing.has(label) == any need in needs_of(passage.units[piece.first..piece.end]) {
+      need.label() == label and nobody_meets(offers, need)
+    }
+  }
+
+  wanted = needs_of(passage.units[piece.first..piece.end])
   Unsupported {
     at: passage.start_of(piece.first),
     text: piece.text,
@@ -27,8 +37,33 @@ fn explain(passage: Passage, piece: Piece, offers: [Offer]) -> Unsupported {
   }
 }
 
+fn needs_of(units: [Unit]) -> Set<Need> {
+  claim every need: Need {
+    result.has(need) == any unit in units { needs.of_span(unit.span).has(need) }
+  }
+
+  var wanted = Set<Need>()
+  for unit in units { wanted.extend(needs.of_span(unit.span)) }
+  wanted
+}
+
 fn unmet(wanted: Set<Need>, offers: [Offer]) -> List<Text> {
+  claim every label: Text {
+    result.has(label) == any need in wanted { need.label() == label and nobody_meets(offers, need) }
+  }
+
   wanted
     .filter(need => not offers.any(offer => offer.coverage.meets(need)))
     .map(need => need.label())
+}
+
+// Where each piece that has no helper begins, and its text.
+pub spec fn without_helper(passage: Passage, plan: [Piece]) -> List<(Size, Text)> {
+  plan
+    .filter(piece => piece.offer is none)
+    .map(piece => (passage.start_of(piece.first), piece.text))
+}
+
+spec fn nobody_meets(offers: [Offer], need: Need) -> Bool {
+  every offer in offers { not offer.coverage.meets(need) }
 }
