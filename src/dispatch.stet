@@ -1,12 +1,15 @@
 // Sees one passage through: plans it, has the helpers set its pieces, and plans again if one fails.
+part dispatch_terms, dispatch_proof
+
 import cores
 import tasks
 import ./assembly
-import ./client_protocol { Typeset }
-import ./passage { Passage, Span }
-import ./pieces { Offer, Piece }
+import ./client_protocol { SetPiece, Typeset }
+import ./passage { Passage, Span, cuts_are_safe, stands_alone }
+import ./pieces { Offer, Piece, is_plan, is_sound }
 import ./roster { Helpers }
-import ./unsupported
+import ./routing { latest, turns }
+import ./unsupported { Unsupported }
 
 // A piece wasn't set, so the plan that it belonged to is void.
 data Setback { helper: Text, failure: roster.Failure }
@@ -18,13 +21,49 @@ pub fn set(passage: Passage) -> Typeset {
     result.pieces.flat_map(piece => piece.text.bytes) == passage.text.bytes
   }
 
+  // No piece begins with a variant marker or ruby that belongs to the one before.
+  claim if succeeds {
+    every piece in result.pieces { stands_alone(piece.text) }
+  }
+
+  // They're the pieces of a plan for the available helpers, each with its own job's output.
+  claim if succeeds {
+    last Helpers.offers returned ready
+      and is_carried_out(passage, available(ready, result), result.pieces)
+  }
+
+  // The passage stays whole whenever an available helper can handle it.
+  claim if succeeds {
+    last Helpers.offers returned ready
+      and is_whole_if_possible(passage, available(ready, result), result.pieces)
+  }
+
+  // Nothing that the available helpers could do has fewer changes of helper.
+  claim if succeeds {
+    last Helpers.offers returned ready
+      and has_fewest_changes(passage, available(ready, result), result.pieces)
+  }
+
+  // `unsupported` has just the pieces that weren't set, and if there are none, `output` has each
+  // piece's in order.
+  claim if succeeds { sums_up_its_pieces(result) }
+
+  // A helper is only unavailable if it wasn't ready, or didn't set a piece of this passage.
+  claim if succeeds {
+    last Helpers.states returned states and every name, _ in result.unavailable {
+      states.get(name) is some(:absent(_)) or had_setback(name)
+    }
+  }
+
   var history = History {}
   loop {
-    offers = Helpers.offers().filter(offer => not history.passed_over.has(offer.name))
+    invariant every name: Text { not history.passed_over.has(name) or had_setback(name) }
+
+    // There's no wait between these two calls of Helpers, so they see the same roster.
     states = Helpers.states()
-    plan = cores.compute(() => pieces.divide(passage, offers)) else fail NoAnswer {}
-    prove identical(plan, pieces.divide(passage, offers))
-    prove plan.flat_map(piece => piece.text.bytes) == passage.text.bytes
+    unavailable = history.unavailable(states)
+    offers = Helpers.offers().filter(offer => not unavailable.has(offer.name))
+    plan = make_plan(passage, offers)
 
     // A helper that's still loading its fonts may be the one that can take the passage whole.
     if not is_whole(plan) and history.first_starting(states) is some(name) {
@@ -35,14 +74,63 @@ pub fn set(passage: Passage) -> Typeset {
       continue
     }
 
-    outputs = set_pieces(passage, offers, plan) catch Setback(setback) {
+    return carry_out(passage, offers, plan, unavailable) catch Setback(setback) {
       history.record(setback)
       continue
     }
-
-    left_out = cores.compute(() => unsupported.list(passage, plan, offers)) else fail NoAnswer {}
-    return assembly.assemble(offers, plan, outputs, left_out, history.unavailable(states))
   }
+}
+
+fn make_plan(passage: Passage, offers: [Offer]) -> List<Piece> {
+  claim if succeeds { is_plan(passage, offers, result) }
+
+  plan = cores.compute(() => pieces.divide(passage, offers)) else fail NoAnswer {}
+  prove identical(plan, pieces.divide(passage, offers))
+  plan
+}
+
+fn list_unsupported(passage: Passage, plan: [Piece], offers: [Offer]) -> List<Unsupported> {
+  claim if succeeds {
+    unsupported.places(result) == unsupported.without_helper(passage, plan)
+  }
+
+  listed = cores.compute(() => unsupported.list(passage, plan, offers)) else fail NoAnswer {}
+  spec computed = unsupported.list(passage, plan, offers)
+  prove listed.size == computed.size and every i, place in listed {
+    place.at == computed[i].at and place.text == computed[i].text
+  }
+
+  listed
+}
+
+fn carry_out(
+  passage: Passage,
+  offers: [Offer],
+  plan: [Piece],
+  take unavailable: Map<Text, Text>,
+) -> Typeset {
+  proved require is_plan(passage, offers, plan)
+  claim if succeeds { identical(result.unavailable, unavailable) }
+  claim if succeeds {
+    result.pieces.flat_map(piece => piece.text.bytes) == passage.text.bytes
+  }
+
+  claim if succeeds {
+    every piece in result.pieces { stands_alone(piece.text) }
+  }
+
+  claim if succeeds { is_carried_out(passage, offers, result.pieces) }
+  claim if succeeds { is_whole_if_possible(passage, offers, result.pieces) }
+  claim if succeeds { has_fewest_changes(passage, offers, result.pieces) }
+  claim if succeeds { sums_up_its_pieces(result) }
+
+  outputs = set_pieces(passage, offers, plan)
+  left_out = list_unsupported(passage, plan, offers)
+  reply = assembly.assemble(offers, plan, outputs, left_out, unavailable)
+  prove reports(offers, plan, reply.pieces)
+  prove reply.pieces.map(part => part.output) == outputs
+  proof reply_keeps_the_rules(passage, offers, plan, reply.pieces)
+  reply
 }
 
 fn is_whole(plan: [Piece]) -> Bool {
@@ -54,6 +142,14 @@ fn is_whole(plan: [Piece]) -> Bool {
 type History { broke_once: Set<Text> = Set(), passed_over: Map<Text, Text> = Map() }
 
 fn History.record(edit self, setback: Setback) {
+  // Only the helper that failed is passed over, and only if it declined, or broke a second time.
+  spec gives_up = setback.failure is :declined(_)
+    or (setback.failure is :broke(_) and (old @broke_once).has(setback.helper))
+  claim every name: Text {
+    @passed_over.has(name)
+      == ((old @passed_over).has(name) or (name == setback.helper and gives_up))
+  }
+
   match setback.failure {
     :stale => {}
     :declined(reason) => @passed_over[setback.helper] = reason
@@ -73,6 +169,11 @@ fn History.first_starting(self, states: Map<Text, roster.State>) -> Text? {
 }
 
 fn History.unavailable(self, states: Map<Text, roster.State>) -> Map<Text, Text> {
+  // A helper that's ready is only unavailable if it has been passed over.
+  claim every name: Text {
+    result.has(name) == (states.get(name) is some(:absent(_)) or @passed_over.has(name))
+  }
+
   var reasons = Map<Text, Text>()
   for name, state in states {
     match state {
@@ -101,6 +202,9 @@ fn set_pieces(passage: Passage, offers: [Offer], plan: [Piece]) -> List<Text?> {
   }
 
   claim if succeeds { are_outputs_of(passage, offers, plan, result) }
+  claim if succeeds {
+    every at, piece in plan { (result[at] is none) == (piece.offer is none) }
+  }
 
   shares = tasks.map_index(offers.size, offer => set_share(passage, offers, plan, offer))
   prove every share in shares {
@@ -115,7 +219,13 @@ fn set_pieces(passage: Passage, offers: [Offer], plan: [Piece]) -> List<Text?> {
     }
   }
 
-  in_order(plan.size, shares)
+  prove every share in shares {
+    every entry in share { entry.0 < plan.size and plan[entry.0].offer is not none }
+  }
+
+  outputs = in_order(plan.size, shares)
+  prove every at, piece in plan { (outputs[at] is none) == (piece.offer is none) }
+  outputs
 }
 
 // The outputs of one helper's pieces, each with its position in the plan.
@@ -133,6 +243,10 @@ fn set_share(passage: Passage, offers: [Offer], plan: [Piece], offer: Int) -> Sh
     every at, piece in plan {
       piece.offer != offer or any entry in result { entry.0 == at }
     }
+  }
+
+  claim if succeeds {
+    every entry in result { entry.0 < plan.size and plan[entry.0].offer == offer }
   }
 
   var share: Share = []
@@ -177,38 +291,5 @@ fn set_piece(offer: Offer, take spans: List<Span>) -> Text {
   match outcome {
     :set(output) => output
     :failed(failure) => fail Setback { helper: offer.name, failure }
-  }
-}
-
-spec fn is_sound(passage: Passage, offers: [Offer], plan: [Piece]) -> Bool {
-  every piece in plan {
-    pieces.is_whole_units(passage, piece) and pieces.is_well_placed(passage, offers, piece)
-  }
-}
-
-// Whether each piece has the output of its own job, or none if it has no helper.
-spec fn are_outputs_of(passage: Passage, offers: [Offer], plan: [Piece], outputs: [Text?]) -> Bool {
-  outputs.size == plan.size and every at, piece in plan {
-    if outputs[at] is some(output) {
-      was_set(passage, offers, piece, output)
-    } else {
-      piece.offer is none
-    }
-  }
-}
-
-spec fn was_set(passage: Passage, offers: [Offer], piece: Piece, output: Text) -> Bool {
-  piece.first <= piece.end <= passage.units.size
-    and piece.offer is some(offer)
-    and offer < offers.size
-    and was_answered(offers[offer].number, passage.spans(piece.first, piece.end), output)
-}
-
-// Whether a job was submitted with this announcement and these spans, and ended with this output.
-spec fn was_answered(announcement: Int, spans: [Span], output: Text) -> Bool {
-  any Helpers.submit(number, sent) returned id {
-    number == announcement
-      and sent == spans
-      and any Helpers.outcome(asked) returned outcome { asked == id and outcome == :set(output) }
   }
 }

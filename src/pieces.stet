@@ -24,9 +24,7 @@ pub fn divide(passage: Passage, offers: [Offer]) -> List<Piece> {
   claim every piece in result { is_well_placed(passage, offers, piece) }
 
   // A passage stays whole whenever one helper can handle it.
-  claim every offer in offers {
-    if every unit in passage.units { can_set(offer, unit.span) } { result.size <= 1 }
-  }
+  claim if one_can_set_all(passage, offers) { result.size <= 1 }
 
   // The pieces change helper as few times as they can, and are only cut where they have to be.
   claim no_route_beats(passage, offers, turns(result.map(piece => piece.offer), result.size))
@@ -93,6 +91,29 @@ fn cut(passage: Passage, route: [Size?]) -> List<Piece> {
   pieces
 }
 
+// What `divide` claims, in one word for its callers.
+pub spec fn is_plan(passage: Passage, offers: [Offer], plan: [Piece]) -> Bool {
+  opaque
+
+  plan.flat_map(piece => piece.text.bytes) == passage.text.bytes
+    and takes_units_in_order(plan, passage.units.size)
+    and is_sound(passage, offers, plan)
+    and (plan.size <= 1 or not one_can_set_all(passage, offers))
+    and no_route_beats(passage, offers, turns(plan.map(piece => piece.offer), plan.size))
+}
+
+pub spec fn is_sound(passage: Passage, offers: [Offer], plan: [Piece]) -> Bool {
+  every piece in plan {
+    is_whole_units(passage, piece) and is_well_placed(passage, offers, piece)
+  }
+}
+
+pub spec fn one_can_set_all(passage: Passage, offers: [Offer]) -> Bool {
+  any offer in offers {
+    every unit in passage.units { can_set(offer, unit.span) }
+  }
+}
+
 pub spec fn is_well_placed(passage: Passage, offers: [Offer], piece: Piece) -> Bool {
   piece.end <= passage.units.size
     and every i in piece.first..piece.end { may_go_to(offers, piece.offer, passage.units[i].span) }
@@ -120,7 +141,7 @@ pub spec fn no_route_beats(passage: Passage, offers: [Offer], count: Int) -> Boo
 }
 
 // Whether each of the first `count` units is in one piece.
-spec fn takes_units_in_order(pieces: [Piece], count: Int) -> Bool {
+pub spec fn takes_units_in_order(pieces: [Piece], count: Int) -> Bool {
   (pieces.last()?.end else 0) == count and every i, piece in pieces {
     piece.first == if i == 0 { 0 } else { pieces[i - 1].end }
   }

@@ -13,7 +13,7 @@ pub data Unsupported {
 
 pub fn list(passage: Passage, plan: [Piece], offers: [Offer]) -> List<Unsupported> {
   // Each piece that has no helper is listed, in order, and no other is.
-  claim result.map(place => (place.at, place.text)) == without_helper(passage, plan)
+  claim places(result) == without_helper(passage, plan)
 
   plan.filter(piece => piece.offer is none).map(piece => explain(passage, piece, offers))
 }
@@ -57,11 +57,15 @@ fn unmet(wanted: Set<Need>, offers: [Offer]) -> List<Text> {
     .map(need => need.label())
 }
 
+pub spec fn places(listed: [Unsupported]) -> List<(Int, Text)> {
+  listed.map(place => (Int(place.at), place.text))
+}
+
 // Where each piece that has no helper begins, and its text.
-pub spec fn without_helper(passage: Passage, plan: [Piece]) -> List<(Size, Text)> {
+pub spec fn without_helper(passage: Passage, plan: [Piece]) -> List<(Int, Text)> {
   plan
     .filter(piece => piece.offer is none)
-    .map(piece => (passage.start_of(piece.first), piece.text))
+    .map(piece => (Int(passage.start_of(piece.first)), piece.text))
 }
 
 spec fn nobody_meets(offers: [Offer], need: Need) -> Bool {
