@@ -54,6 +54,11 @@ fn answer(line: [u8], time_limit: Duration) -> Reply {
 }
 
 fn set_passage(text: Str) -> Reply {
+  // So all that `dispatch.set` claims is true of this reply, and of the text as it was given.
+  claim if succeeds and result is :set(typeset) {
+    last dispatch.set(asked) returned reply and asked.text == text and identical(reply, typeset)
+  }
+
   parsed = cores.compute(() => Frozen.of(passage.parse(text))) catch e {
     return refusal(:bad_notation, "at byte {e.at}: {e.problem.message}")
   }

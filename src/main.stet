@@ -3,8 +3,16 @@ import cli
 import io
 import ./client
 import ./daemon
+import ./dispatch
+import ./roster { Helpers }
 import ./sample_helper
 import ./supervisor
+
+// Only these functions hand out work or offer a helper, so nothing gets around their claims.
+claim never uses Helpers.submit except [dispatch.set_pieces]
+claim never uses Helpers.announce except [supervisor.run_once]
+claim never uses Helpers.next_job except [supervisor.run_once]
+claim never uses Helpers.finish except [supervisor.run_once]
 
 // Routes vertical Japanese text to the typesetting helpers that can set it.
 type Command =

@@ -9,6 +9,7 @@ import system
 import tasks
 import ./coverage { Announcement, Coverage }
 import ./helper_protocol { Reply, Request }
+import ./needs { Need }
 import ./roster { Helpers, Outcome }
 
 const max_line_bytes = 64 << 20
@@ -25,6 +26,10 @@ data Fault { reason: Text }
 
 // Runs the helper, and starts it again whenever it fails, until the task is canceled.
 pub fn keep_running(name: Str, options: Options) {
+  // Each run's announcement is withdrawn before its process is stopped, and before the next run.
+  claim before HelperProcess.stop(_) { is_withdrawn(name) }
+  claim before run_once { is_withdrawn(name) }
+
   var delays = backoff.Backoff.new(max_attempts: Int.max_value(), first_delay: 1s, max_delay: 30s)
   var is_first_run = true
   loop {
@@ -56,6 +61,25 @@ fn run_once(
   edit process: HelperProcess?,
   edit was_steady: Bool,
 ) -> Fault {
+  // It's offered with the coverage that this process announced, and only takes the jobs for that.
+  claim HelperProcess.start.calls.size <= 1
+  claim before Helpers.announce(who, offered) {
+    who == name
+      and last HelperProcess.read_announcement returned heard
+      and identical(offered, heard)
+  }
+
+  claim before Helpers.next_job(announcement) {
+    last Helpers.announce returned current and current == announcement
+  }
+
+  claim before HelperProcess.set(_, sent) { last Helpers.next_job returned job and job == sent }
+
+  // A job ends with the answer to that very job.
+  claim before Helpers.finish(id, outcome) {
+    last HelperProcess.set(_, sent) returned answer and sent.id == id and answer == outcome
+  }
+
   process = HelperProcess.start(name, options) catch fault { return fault }
   edit helper = process else panic("it has just started")
   announced = helper.read_announcement() catch fault { return fault }
@@ -107,6 +131,12 @@ fn HelperProcess.start(name: Str, options: Options) -> HelperProcess {
 }
 
 fn HelperProcess.read_announcement(edit self) -> Coverage {
+  claim if succeeds {
+    any json.decode<Announcement> returned decoded {
+      every need: Need { result.meets(need) == decoded.includes(need) }
+    }
+  }
+
   line = @exchange("")
   announcement = json.decode<Announcement>(line) catch e {
     fail Fault { reason: "made a bad announcement: {e}" }
@@ -139,6 +169,13 @@ fn HelperProcess.wait_for_job(self, announcement: Int) -> Request {
 }
 
 fn HelperProcess.set(edit self, request: Request) -> Outcome {
+  // Output only comes from a reply that has this request's id and its very spans.
+  claim if succeeds and result is :set(output) {
+    any json.decode<Reply> returned decoded {
+      decoded.id == request.id and decoded.spans == request.spans and decoded.output == output
+    }
+  }
+
   line = @exchange("{json.encode(request)}\n")
   reply = json.decode<Reply>(line) catch e { fail Fault { reason: "sent a bad reply: {e}" } }
   match helper_protocol.judge(request, reply) {
@@ -173,4 +210,8 @@ fn HelperProcess.stop(self) -> Text {
     :killed(signal) => " (signal {signal})"
     :gone | :timed_out => ""
   }
+}
+
+spec fn is_withdrawn(name: Str) -> Bool {
+  after run_once returned _ { Helpers.withdraw(name) called }
 }
