@@ -46,3 +46,12 @@ test "both commands say which helpers are down" {
       == CommandResult { stdout: "[names あ]", stderr: "body was unavailable: ended\n" }
   })
 }
+
+test "with every helper down, nothing is set" {
+  with_daemon("body", [("body.habit", "exits")], _ => {
+    expect run_set("あ") == CommandResult {
+      exit_code: 1,
+      stderr: "body was unavailable: ended\ncan't set \"あ\" at byte 0: no helper is available\n",
+    }
+  })
+}

@@ -73,6 +73,7 @@ test "a helper that can't be got to set a passage is passed over, for that passa
     ("crashes", "ended", 3),
     ("hangs", "took over 30s", 3),
     ("miscounts", "sent a reply with the wrong id, or no spans or output", 3),
+    ("forgets its output", "sent a reply with the wrong id, or no spans or output", 3),
     ("refuses", "refused: no thanks", 1),
     ("substitutes", "changed the text", 1),
   )
@@ -100,5 +101,29 @@ test "a passage that crashes a helper doesn't spoil the ones beside it" {
     expect replies[0].output == "[body 山][names 𠮷][body 川]"
     expect replies[1].output is none
     expect replies[2].output == "[body 川]"
+  })
+}
+
+test "a reply that follows a stray line is never taken for the next piece's" {
+  with_daemon("body", [("body.habit", "babbles")], _ => {
+    reply = typeset("毒")
+    expect reply.output is none and reply.unavailable["body"].starts_with("sent a bad reply")
+    expect typeset("薬").output == "[body 薬]"
+  })
+}
+
+test "passages that were waiting for a helper aren't sent to it with its new fonts" {
+  with_daemon("body spare", [("body.habit", "hangs"), ("spare.fonts", "body")], daemon => {
+    write_file("body.fonts", "latin")
+    texts: List<Text> = ["毒", "山《やま》", "川"]
+    outputs = simulate(only: [], () => tasks.map_index(3, i => {
+      if i > 0 { wait(1s) }  // By now the helper hangs.
+      typeset(texts[i]).output else "none"
+    }))
+
+    expect outputs == ["[spare 毒]", "[spare (山:やま)]", "[spare 川]"]
+    expect typeset("abc").output == "[body abc]"
+    expect daemon.stderr().lines().filter(line => line.starts_with("latin fonts"))
+      == ["latin fonts were sent abc"]
   })
 }

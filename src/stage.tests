@@ -22,25 +22,34 @@ fn fake_helper() -> u8 {
     "exits" => return 3
     "mute" => _ = tasks.sleep(forever)
     "loads slowly" => _ = tasks.sleep(5s)
+    "announces backward" => io.write_stdout(`{"characters":["3042","3096-3042"]}` + "\n")
     "prints a banner" => io.write_stdout("Typesetter 1.0\n")
     else => {}
   }
 
   io.write_stdout("{json.encode(samples.announcement(fonts))}\n")
+  if habit == "chatters" {
+    _ = tasks.sleep(20s)
+    io.write_stdout("still here\n")
+  }
+
   lifetime = if habit == "dies idle" { 20s } else { forever }
-  tasks.limit_waits(lifetime, () => answer_requests(name, habit))
+  tasks.limit_waits(lifetime, () => answer_requests(name, habit, fonts))
   0
 }
 
-fn answer_requests(name: Str, habit: Str) {
+fn answer_requests(name: Str, habit: Str, fonts: Str) {
   io.each_stdin_line(line => {
     helper_protocol.Request { id, spans } = json.decode<helper_protocol.Request>(line)
+    io.print_error("{fonts} fonts were sent {spans.map(drawn).join("")}")
     var reply = helper_protocol.Reply { id, spans, output: "[{name} {spans.map(drawn).join("")}]" }
 
     // Only a piece that has 毒 in it brings out these habits.
     if spans.any(span => span.text.contains("毒")) {
       match habit {
         "crashes" => fail NoAnswer {}
+        "babbles" => io.write_stdout("Segmentation fault\n")
+        "forgets its output" => reply.output = none
         "hangs" => _ = tasks.sleep(forever)
         "miscounts" => reply.id += 1
         "refuses" => reply.error = "no thanks"

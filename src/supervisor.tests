@@ -28,3 +28,20 @@ test "a helper that announces nothing, or nonsense, is down" {
     expect states().starts_with("took over 30s, made a bad announcement")
   })
 }
+
+test "one bad entry keeps a helper from being given anything" {
+  with_daemon("names", [("names.habit", "announces backward")], _ => {
+    expect states() == `announced a bad entry: "3096-3042"`
+    expect stage.typeset("あ").output is none
+  })
+}
+
+test "a helper that writes without being asked has to announce again" {
+  with_daemon("names", [("names.habit", "chatters")], daemon => {
+    write_file("names.habit", "")
+    write_file("names.fonts", "latin")
+    wait(25s)
+    expect daemon.stderr().contains("helper names: wrote without being asked")
+    expect stage.typeset("𠮷").output is none and stage.typeset("abc").output == "[names abc]"
+  })
+}
