@@ -16,7 +16,10 @@ print(open(name + ".json").read(), flush=True)
 for line in sys.stdin.buffer:
     line = line.decode()
     request = json.loads(unicodedata.normalize("NFC", line) if name == "normalizing" else line)
-    request["output"] = "".join(span["text"] for span in request["spans"])
+    request["output"] = "".join(
+        "(%(text)s:%(ruby)s)" % span if "ruby" in span else span["text"]
+        for span in request["spans"]
+    )
     print(json.dumps(request), flush=True)
 """
 

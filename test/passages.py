@@ -13,9 +13,13 @@ WORDS = {
     "。": {"3002", "vertical_forms"},
     "｜葛《あ》": {"845B", "3042", "ruby"},
     "｜葛\U000e0100𠮷《い》": {"845B E0100", "20BB7", "3044", "ruby"},
+    "｜｜": {"FF5C", "vertical_forms"},
+    "\n": set(),
 }
+# The helper's output for the words that have notation.
+DRAWN = {"｜葛《あ》": "(葛:あ)", "｜葛\U000e0100𠮷《い》": "(葛\U000e0100𠮷:い)", "｜｜": "｜"}
 KINDS = {
-    "characters": ["3042", "3044", "845B", "3002", "20BB7"],
+    "characters": ["3042", "3044", "845B", "3002", "20BB7", "FF5C"],
     "variants": ["845B E0100"],
     "features": ["vertical_forms", "ruby"],
 }
@@ -25,23 +29,47 @@ def turns(route):
     return len(list(itertools.groupby(helper for helper in route if helper)))
 
 
+def labels(needs):
+    return sorted(
+        need if need in KINDS["features"] else "U+" + need.replace(" ", " U+") for need in needs
+    )
+
+
+def check_place(place, before, words, has):
+    wanted = set().union(*(WORDS[word] for word in words))
+    assert place["at"] == len("".join(before).encode()), place
+    assert sorted(place["missing"]) == labels(wanted.difference(*has.values())), (place, has)
+    lacks = {name: sorted(lacking) for name, lacking in place["lacks"].items()}
+    assert lacks == {name: labels(wanted - has[name]) for name in has}, (place, has)
+
+
 def check(words, has):
     able = [[name for name in has if WORDS[word] <= has[name]] or [None] for word in words]
     reply = typeset("".join(words))
     route = []
+    places = iter(reply["unsupported"])
     for piece in reply["pieces"]:
-        rest = piece["text"]
+        rest, first = piece["text"], len(route)
         while rest:
             word = words[len(route)]
             assert rest.startswith(word) and piece.get("helper") in able[len(route)], (reply, has)
             rest = rest[len(word):]
             route.append(piece.get("helper"))
 
+        own = words[first:len(route)]
+        if "helper" in piece:
+            assert piece["output"] == "".join(DRAWN.get(word, word) for word in own), reply
+        else:
+            assert "output" not in piece, reply
+            check_place(next(places), words[:first], own, has)
+
     assert turns(route) == min(map(turns, itertools.product(*able))), (reply, has)
     assert len(reply["pieces"]) == len(list(itertools.groupby(route))), (reply, has)
     left_out = [piece["text"] for piece in reply["pieces"] if "helper" not in piece]
     assert [place["text"] for place in reply["unsupported"]] == left_out
     assert ("output" in reply) == (not left_out)
+    assert left_out or reply["output"] == "".join(DRAWN.get(word, word) for word in words), reply
+    assert reply["unavailable"] == {}, reply
 
 
 rng = random.Random(1)
