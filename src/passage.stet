@@ -125,9 +125,24 @@ fn check_markers(clusters: [Str]) {
   }
 }
 
-fn check_cluster(cluster: Str, start: Size) {
+fn check_cluster(cluster: Str, at: Size) {
   proved require cluster.size > 0
   claim if succeeds { is_sign_or_plain(cluster) }
+
+  proof chars_are_codes(cluster)
+  if cluster.chars.any(characters.is_variant_marker) { check_bases(cluster, at) }
+  prove not begins_with_marker(cluster)
+  if cluster.chars.any(is_notation) and cluster.char_count() > 1 {
+    fail BadNotation { at, problem: :marked_notation }
+  }
+
+  proof utf8_chars_size(cluster)
+  proof lone_sign(cluster)
+}
+
+// A variant marker can't come first, or follow a line's end or another control character.
+fn check_bases(cluster: Str, start: Size) {
+  claim if succeeds { not begins_with_marker(cluster) }
 
   var at = start
   for grapheme in unicode.graphemes(cluster) {
@@ -139,14 +154,6 @@ fn check_cluster(cluster: Str, start: Size) {
 
     at += grapheme.size
   }
-
-  prove not begins_with_marker(cluster)
-  if cluster.char_count() > 1 and cluster.char_list().any(is_notation) {
-    fail BadNotation { at: start, problem: :marked_notation }
-  }
-
-  proof utf8_chars_size(cluster)
-  proof lone_sign(cluster)
 }
 
 // Removes the kanji at the end that have no ruby yet, and returns them as one unit.

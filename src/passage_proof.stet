@@ -79,3 +79,7 @@ proof fn starts_ascend(passage: Passage, first: Size, end: Size) {
 
   if first < end { starts_ascend(passage, first + 1, end) }
 }
+
+proof fn chars_are_codes(text: Str) {
+  claim text.chars.remaining().map(c => Int(u32(c))) == utf8_chars(text)
+}
