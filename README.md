@@ -64,12 +64,23 @@ A helper that ends, writes anything else or takes longer than `--timeout` (30s) 
 
 ## What's proved
 
-- The pieces of a reply rejoin to exactly the passage.
-- The plan for a passage only cuts between the units that it was read into. Reading it into units that keep each character with its marker and its ruby is only tested.
-- A plan gives a helper only units whose needs its coverage meets, and leaves out only those that no available helper's does. Working out those needs, and reading and looking up a coverage, are only tested.
-- A plan keeps a passage whole whenever one available helper meets all its needs.
-- Given who can set each unit, no choice of helpers has fewer changes than the one that's made. That a reply follows that choice is only tested.
-- A helper's reply is accepted just when it has the right id, an output, no error, and the very text and ruby that it was sent. The daemon can't see into the output, so it trusts the helper to have drawn what it says.
-- Only helpers that are marked ready are offered, and withdrawing one unmarks it. Its next announcement replaces its coverage, and begins with no jobs waiting. Noticing that it has ended is only tested.
+`stet prove --list-claims` has the claims themselves. They're about the replies that are given: that a passage gets one in the end is only tested.
 
-Everything else is only tested, including carrying out a plan, JSON, sockets, processes and retries. The tests in src/ run the daemon on a simulated machine, with helpers that misbehave. Those in test/ use real processes and signals, and compare random passages with a model that tries every route.
+| Proved | Where the proof stops, and tests take over |
+|-|-|
+| **Rejoining.** The pieces of a reply rejoin to exactly the passage. | Reading the request's JSON, and writing the reply's. |
+| **Markers and ruby.** A passage that's accepted is never cut before a variant marker, inside ruby, between ruby and its base, or inside a base that a ｜ marks. Other ruby leaves no bare kanji just before its base. | Lone markers and doubtful notation are ruled out by checks on every passage. That nothing else is refused is only tested. So is which characters are kanji, that such a base has only kanji, and keeping accents, Western words and dashes together. |
+| **What's sent.** The job for a piece has just that piece's characters, in order and with the notation taken off, and each ruby on its own base. | Writing the job to the helper. |
+| **No look-alikes.** A piece only goes to a helper whose coverage has every character of its text and its ruby, apart from line feeds, carriage returns and tabs. Where a marker follows a character, it has that very variant. A coverage has just what was announced. | Reading the announcement's JSON. |
+| **Features.** That helper also has `ruby` for any ruby, and the layout feature that each part of the text is found to need. | Finding which layout feature that is. |
+| **Staying whole.** A reply is set in one piece whenever an available helper can set all of the passage. An empty passage has no pieces. | Waiting for a helper that's still starting. |
+| **Fewest changes.** No way of giving the passage's undividable parts to the available helpers changes helper less often than the reply does. | Breaking ties by the operator's order. |
+| **Who's available.** The roster offers every helper that's marked ready, and no other. A reply only calls one unavailable if it wasn't ready, or didn't set a piece of that passage. | How often a piece is tried again, and the reason that's given. |
+| **Output.** Each piece has the output of its own job. The reply has `output` just when every piece was set, and it's theirs, joined in order. | |
+| **What's unsupported.** Only what no available helper can set is left out. `unsupported` lists just those pieces, in order, each with its text and its byte. | `missing` is proved where it's worked out, but not as far as the reply. `lacks` is only tested. |
+| **Helpers' replies.** One is accepted just when it has the right id, an output, no error, and the very text and ruby of its job. | The daemon can't see into the output, so it trusts the helper to have drawn what it says. No test covers that. |
+| **Restarts.** A helper is withdrawn before it's started again. Each process is only offered once it has announced, with that coverage and with no jobs waiting, and only takes the jobs for that announcement. | Noticing that a process has ended or hung. |
+
+The roster, a passage's task and a helper's task are each proved on their own. That they work together is only tested, and so is everything else, including sockets, signals and the commands.
+
+The tests in src/ run the daemon on a simulated machine, with helpers that misbehave, and compare the reading of ruby with a model on thousands of short passages. Those in test/ use real processes and signals, and compare the replies for random passages with a model that tries every route.
