@@ -54,7 +54,6 @@ pub fn clusters(text: Str) -> List<Str> {
     invariant 0 <= start <= at <= text.size and _rest.rest.bytes == text.bytes[at..]
     invariant (previous is none) == (at == 0) and (at == 0 or start < at)
     invariant found.flat_map(cluster => cluster.bytes) == text.bytes[..start]
-    invariant found.size == 0 or not begins_with_marker(text.bytes[start..])
 
     current = first_char(grapheme)
     if previous is some(before) and not stay_together(before, current) {

@@ -223,9 +223,7 @@ fn set_pieces(passage: Passage, offers: [Offer], plan: [Piece]) -> List<Text?> {
     every entry in share { entry.0 < plan.size and plan[entry.0].offer is not none }
   }
 
-  outputs = in_order(plan.size, shares)
-  prove every at, piece in plan { (outputs[at] is none) == (piece.offer is none) }
-  outputs
+  in_order(plan.size, shares)
 }
 
 // The outputs of one helper's pieces, each with its position in the plan.

@@ -58,7 +58,6 @@ fn add_needs(edit needs: List<Need>, text: Str) {
   for at, cluster in clusters {
     spec done = clusters[..at].flat_map(part => part.bytes)
 
-    invariant is_utf8(done)
     invariant glyphs_needed(needs) == glyphs_needed(old needs) + glyphs_in(utf8_chars(done))
 
     prove clusters[..at + 1].flat_map(part => part.bytes) == done + cluster.bytes

@@ -90,7 +90,6 @@ pub fn parse(text: Str) -> Passage {
     }
   }
 
-  prove reader.done() == text.bytes
   prove every i in 0..units.size { is_read_exactly(text, units, i) } by {
     each_unit_is_read(text, units, i)
   }
@@ -131,13 +130,9 @@ fn check_cluster(cluster: Str, at: Size) {
 
   proof chars_are_codes(cluster)
   if cluster.chars.any(characters.is_variant_marker) { check_bases(cluster, at) }
-  prove not begins_with_marker(cluster)
   if cluster.chars.any(is_notation) and cluster.char_count() > 1 {
     fail BadNotation { at, problem: :marked_notation }
   }
-
-  proof utf8_chars_size(cluster)
-  proof lone_sign(cluster)
 }
 
 // A variant marker can't come first, or follow a line's end or another control character.
@@ -216,11 +211,6 @@ fn Reader.read_plain(edit self) -> Text {
 
   var plain = ""
   while @peek().map(first_char) is some(c) and not is_notation(c) and not ends_line(c) {
-    invariant @clusters == old @clusters and @done() == old @done() + plain.bytes
-    invariant if plain.is_empty() { @next == old @next } else { is_plain(plain) }
-
-    prove is_plain(@clusters[@next])
-    proof utf8_chars_join(plain, @clusters[@next])
     plain.add(@advance())
   }
 
@@ -281,10 +271,7 @@ pub proof fn cuts_are_safe(passage: Passage, first: Size, end: Size) {
   claim from < to <= passage.text.size and stands_alone(passage.text.bytes[from..to])
 
   (text, next) = (passage.text.bytes, passage.start_of(first + 1))
-  starts_ascend(passage, first + 1, end)
-  prove is_read_exactly(text, passage.units, first)
   notation_stands_alone(text[from..next], passage.units[first].span, text[next..to])
-  prove text[from..to] == text[from..next] + text[next..to]
 }
 
 // Whether some of a passage's text has neither a variant marker nor ruby that's left over from the

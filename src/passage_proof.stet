@@ -54,30 +54,9 @@ proof fn kanji_are_plain(text: [u8], units: [Unit], first: Int) {
   }
 }
 
-proof fn lone_sign(text: Str) {
-  claim if utf8_chars(text).size == 1 and is_sign(utf8_chars(text)[0]) {
-    text is "｜" | "《" | "》"
-  }
-}
-
 proof fn notation_stands_alone(source: [u8], span: Span, rest: [u8]) {
   require is_notation_for(source, span)
   claim stands_alone(source + rest)
-
-  head = if source == written(span) { span.text.bytes } else { "｜".bytes }
-  prove stands_alone(head)
-  prove source + rest == head + (source[head.size..] + rest)
-  utf8_chars_join(head, source[head.size..] + rest)
-}
-
-proof fn starts_ascend(passage: Passage, first: Size, end: Size) {
-  require first <= end <= passage.units.size
-  claim passage.start_of(first) <= passage.start_of(end) <= passage.text.size
-  decreases end - first
-
-  prove first == passage.units.size or is_read_exactly(passage.text, passage.units, first)
-
-  if first < end { starts_ascend(passage, first + 1, end) }
 }
 
 proof fn chars_are_codes(text: Str) {

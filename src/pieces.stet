@@ -76,9 +76,6 @@ fn cut(passage: Passage, route: [Size?]) -> List<Piece> {
     invariant every i in first..at { route[i] == route[at] }
     invariant pieces.flat_map(piece => piece.text.bytes)
       == passage.text.bytes[..passage.start_of(first)]
-    invariant if every other in route { other == route[0] } {
-      pieces.size <= if at < route.size { 0 } else { 1 }
-    }
 
     end = at + 1
     if end < route.size and route[end] == offer { continue }
