@@ -262,6 +262,15 @@ pub spec fn contents(span: Span) -> List<Content> {
   }
 }
 
+// Other modules' claims find a unit's text by `start_of`, and this ties that text to its span.
+pub proof fn text_is_its_span(passage: Passage, unit: Size) {
+  spec (from, to) = (passage.start_of(unit), passage.start_of(unit + 1))
+
+  require unit < passage.units.size
+
+  claim is_notation_for(passage.text.bytes[from..to], passage.units[unit].span)
+}
+
 // A passage can be cut before any unit without taking a variant marker or ruby from its character.
 pub proof fn cuts_are_safe(passage: Passage, first: Size, end: Size) {
   spec (from, to) = (passage.start_of(first), passage.start_of(end))
