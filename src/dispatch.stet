@@ -223,7 +223,11 @@ fn set_pieces(passage: Passage, offers: [Offer], plan: [Piece]) -> List<Text?> {
     every entry in share { entry.0 < plan.size and plan[entry.0].offer is not none }
   }
 
-  in_order(plan.size, shares)
+  outputs = in_order(plan.size, shares)
+
+  // Every piece that has a helper is in that helper's share, and no other piece is in any.
+  prove every at, piece in plan { (outputs[at] is none) == (piece.offer is none) }
+  outputs
 }
 
 // The outputs of one helper's pieces, each with its position in the plan.
