@@ -202,9 +202,7 @@ fn set_pieces(passage: Passage, offers: [Offer], plan: [Piece]) -> List<Text?> {
   }
 
   claim if succeeds { are_outputs_of(passage, offers, plan, result) }
-  claim if succeeds {
-    every at, piece in plan { (result[at] is none) == (piece.offer is none) }
-  }
+  claim if succeeds { fills(plan, result) }
 
   shares = tasks.map_index(offers.size, offer => set_share(passage, offers, plan, offer))
   prove every share in shares {
@@ -213,20 +211,10 @@ fn set_pieces(passage: Passage, offers: [Offer], plan: [Piece]) -> List<Text?> {
     }
   }
 
-  prove every at, piece in plan {
-    if piece.offer is some(offer) {
-      offer < shares.size and any entry in shares[offer] { entry.0 == at }
-    }
-  }
-
-  prove every share in shares {
-    every entry in share { entry.0 < plan.size and plan[entry.0].offer is not none }
-  }
-
+  prove every offer, share in shares { is_share_of(plan, offer, share) }
+  spec given = shares
   outputs = in_order(plan.size, shares)
-
-  // Every piece that has a helper is in that helper's share, and no other piece is in any.
-  prove every at, piece in plan { (outputs[at] is none) == (piece.offer is none) }
+  proof shares_fill_the_plan(plan, given, outputs)
   outputs
 }
 
@@ -241,15 +229,7 @@ fn set_share(passage: Passage, offers: [Offer], plan: [Piece], offer: Int) -> Sh
     }
   }
 
-  claim if succeeds {
-    every at, piece in plan {
-      piece.offer != offer or any entry in result { entry.0 == at }
-    }
-  }
-
-  claim if succeeds {
-    every entry in result { entry.0 < plan.size and plan[entry.0].offer == offer }
-  }
+  claim if succeeds { is_share_of(plan, offer, result) }
 
   var share: Share = []
   for at, piece in plan {
@@ -261,17 +241,7 @@ fn set_share(passage: Passage, offers: [Offer], plan: [Piece], offer: Int) -> Sh
 }
 
 fn in_order(count: Size, take shares: List<Share>) -> List<Text?> {
-  claim result.size == count and every at, output in result {
-    if output is some(text) {
-      any share in shares {
-        any entry in share { entry.0 == at and entry.1 == text }
-      }
-    } else {
-      every share in shares {
-        every entry in share { entry.0 != at }
-      }
-    }
-  }
+  claim result.size == count and is_merge_of(shares, result)
 
   var outputs: List<Text?> = List.filled(count, none)
   for share in take shares {

@@ -56,3 +56,16 @@ proof fn same_places(
 
   if count > 0 { same_places(passage, offers, plan, parts, count - 1) }
 }
+
+proof fn shares_fill_the_plan(plan: [Piece], shares: [Share], outputs: [Text?]) {
+  require every piece in plan { (piece.offer else -1) < shares.size }
+  require every offer, share in shares { is_share_of(plan, offer, share) }
+  require outputs.size == plan.size and is_merge_of(shares, outputs)
+  claim fills(plan, outputs)
+
+  prove every at, piece in plan {
+    if piece.offer is some(offer) {
+      any entry in shares[offer] { entry.0 == at }
+    }
+  }
+}

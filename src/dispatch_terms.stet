@@ -72,3 +72,35 @@ spec fn was_answered(announcement: Int, spans: [Span], output: Text) -> Bool {
       and any Helpers.outcome(asked) returned outcome { asked == id and outcome == :set(output) }
   }
 }
+
+// Whether just the pieces that have a helper have output.
+spec fn fills(plan: [Piece], outputs: [Text?]) -> Bool {
+  opaque
+
+  outputs.size == plan.size
+    and every at, piece in plan { (outputs[at] is none) == (piece.offer is none) }
+}
+
+// Whether a share has just this helper's pieces.
+spec fn is_share_of(plan: [Piece], offer: Int, share: Share) -> Bool {
+  opaque
+
+  (every entry in share { entry.0 < plan.size and plan[entry.0].offer == offer })
+    and every at, piece in plan {
+      piece.offer != offer or any entry in share { entry.0 == at }
+    }
+}
+
+spec fn is_merge_of(shares: [Share], outputs: [Text?]) -> Bool {
+  every at, output in outputs {
+    if output is some(text) {
+      any share in shares {
+        any entry in share { entry.0 == at and entry.1 == text }
+      }
+    } else {
+      every share in shares {
+        every entry in share { entry.0 != at }
+      }
+    }
+  }
+}
