@@ -14,7 +14,7 @@
 6. A restarted helper is given nothing until it has announced its coverage again, and nothing that was planned for its old coverage.
 
 ## Other rules
-- Doubtful notation refuses the whole passage: ruby that's empty, nested, unclosed on its line or has no base, and a variant marker with no character before it. A stray 》 is plain text.
+- Doubtful notation refuses the whole passage: ruby that's empty, nested, unclosed on its line or has no base, a variant marker that comes first or follows a control character, and a marker or an accent on ｜, 《 or 》. A stray 》 is plain text.
 - Text is never normalized. A variant and its bare character are announced separately, and neither stands for the other.
 - Line feeds, carriage returns and tabs need no coverage. Spaces and all other characters do.
 - 々, 〆, 〇, ヶ and private-use characters count as kanji when ruby looks for its base.
