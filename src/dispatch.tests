@@ -94,6 +94,13 @@ test "another helper takes over from one that substitutes a look-alike" {
   })
 }
 
+test "output that has half of a character isn't used" {
+  with_daemon("names", [("names.habit", "halves 𠮷"), ("names.fonts", "all")], _ => {
+    reply = typeset("毒𠮷")
+    expect reply.output is none and reply.unavailable["names"].contains("half of a surrogate pair")
+  })
+}
+
 test "a passage that crashes a helper doesn't spoil the ones beside it" {
   with_daemon("body names", [("body.habit", "crashes")], _ => {
     texts: List<Text> = ["山𠮷川", "毒", "川"]

@@ -3,6 +3,7 @@ import ./coverage { Announcement, Coverage }
 import ./pieces { Offer }
 
 // body has everyday Japanese, names has a few rare characters and hiragana, and latin has no ruby.
+// all has every character, but no features.
 pub fn announcement(name: Str) -> Announcement {
   match name {
     "body" => Announcement {
@@ -15,6 +16,7 @@ pub fn announcement(name: Str) -> Announcement {
       features: ["ruby"],
     }
     "latin" => Announcement { characters: ["20-17F"], features: ["sideways"] }
+    "all" => Announcement { characters: ["0-10FFFF"] }
     else => panic("there's no such sample")
   }
 }

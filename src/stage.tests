@@ -54,6 +54,10 @@ fn answer_requests(name: Str, habit: Str, fonts: Str) {
         "miscounts" => reply.id += 1
         "refuses" => reply.error = "no thanks"
         "substitutes" => reply.spans = [Span { text: "毐" }]
+        // As a helper does that puts a tag around each UTF-16 unit.
+        "halves 𠮷" => return io.write_stdout(
+          json.encode(reply).replace("𠮷]", `<b>\uD842</b><b>\uDFB7</b>]`) + "\n"
+        )
         else => {}
       }
     }
