@@ -55,7 +55,7 @@ A helper reads and writes lines of JSON on its standard streams, and has to flus
 
     {"characters":["3041-3096","57CE"],"variants":["845B E0100"],"features":["ruby"]}
 
-Then it answers each request, repeating the spans as it really set them. `output` may be any string. To decline, it sends `{"id":7,"error":"why"}`.
+Then it answers each request, repeating the spans as it really set them. `output` may be any string of whole characters, with no half of a surrogate pair. To decline, it sends `{"id":7,"error":"why"}`.
 
     → {"id":7,"spans":[{"text":"城","ruby":"しろ"},{"text":"です"}]}
     ← {"id":7,"spans":[{"text":"城","ruby":"しろ"},{"text":"です"}],"output":"…"}

@@ -1,7 +1,7 @@
 // The request is for U+FA19, an old form of 神 that normalizing would turn into the usual one.
 fn verdict_on(reply: Str) -> Verdict {
   request = Request { id: 7, spans: [Span { text: "\u{FA19}", ruby: "かみ" }] }
-  judge(request, json.decode<Reply>(reply))
+  judge(request, json.decode_strict<Reply>(reply, ignores_unknown_names: true))
 }
 
 test "a faithful reply is accepted" {

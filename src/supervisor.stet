@@ -171,13 +171,18 @@ fn HelperProcess.wait_for_job(self, announcement: Int) -> Request {
 fn HelperProcess.set(edit self, request: Request) -> Outcome {
   // Output only comes from a reply that has this request's id and its very spans.
   claim if succeeds and result is :set(output) {
-    any json.decode<Reply> returned decoded {
+    any json.decode_strict<Reply> returned decoded {
       decoded.id == request.id and decoded.spans == request.spans and decoded.output == output
     }
   }
 
   line = @exchange("{json.encode(request)}\n")
-  reply = json.decode<Reply>(line) catch e { fail Fault { reason: "sent a bad reply: {e}" } }
+
+  // Plain `decode` would put U+FFFD in place of half a surrogate pair.
+  reply = json.decode_strict<Reply>(line, ignores_unknown_names: true) catch e {
+    fail Fault { reason: "sent a bad reply: {e}" }
+  }
+
   match helper_protocol.judge(request, reply) {
     :accepted(output) => :set(output)
     :refused(reason) => :failed(:declined("refused: {reason}"))
