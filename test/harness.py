@@ -5,11 +5,12 @@ PROGRAM = os.environ["PROGRAM"]
 MAX_REQUEST = 1 << 20
 
 # A helper that shares no code with the daemon. It announces NAME.json, and leaves a child of its
-# own behind, as a wrapper script might. It normalizes text if its name says so.
+# own behind, as a wrapper script might. If its name says so, it normalizes text, or ends as soon
+# as it has replied.
 HELPER = f"""#!{sys.executable}
 import json, os, subprocess, sys, unicodedata
 name = sys.argv[1]
-child = subprocess.Popen(["sleep", "300"])
+child = subprocess.Popen(["sleep", "300"], stdout=subprocess.DEVNULL if name == "brief" else None)
 with open(name + ".pids", "w") as pids:
     pids.write("%d %d" % (os.getpid(), child.pid))
 print(open(name + ".json").read(), flush=True)
@@ -21,6 +22,9 @@ for line in sys.stdin.buffer:
         for span in request["spans"]
     )
     print(json.dumps(request), flush=True)
+    if name == "brief":
+        os.close(1)
+        os._exit(0)
 """
 
 

@@ -60,3 +60,8 @@ with daemon("--timeout", "5s", "normalizing", "names") as process:
     process.terminate()
     assert process.wait(30) == 0
     assert are_gone(pids("normalizing") + pids("names"))
+
+# A helper that ends between a passage's pieces is passed over, and not restarted for ever.
+announce("brief", characters=["4E00-9FFF"])
+with daemon("brief", "names"):
+    assert list(typeset("山" * 300_000 + "𠮷川")["unavailable"]) == ["brief"]
