@@ -134,3 +134,23 @@ test "passages that were waiting for a helper aren't sent to it with its new fon
       == ["latin fonts were sent abc"]
   })
 }
+
+test "a passage restarts a helper at most twice, whenever the helper's failure is noticed" {
+  habit = each("crashes", "babbles", "hangs", "ends after each reply")
+  with_daemon("body names", [("body.habit", habit.bytes)], daemon => {
+    reply = simulate(only: [], () => typeset("山𠮷毒"))
+    expect reply.unavailable.keys() == ["body"]
+    expect daemon.stderr().count("helper body: ready") <= 3
+    expect typeset("川").output == "[body 川]"
+  })
+}
+
+test "however often other passages crash a helper, it isn't counted against this one" {
+  with_daemon("body names", [("body.habit", "crashes")], _ => {
+    replies = simulate(only: [], () => tasks.map_index(5, i => {
+      typeset(if i == 0 { "山𠮷".repeat(4) } else { "毒" })
+    }))
+
+    expect replies[0].output == "[body 山][names 𠮷]".repeat(4)
+  })
+}

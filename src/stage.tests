@@ -63,6 +63,7 @@ fn answer_requests(name: Str, habit: Str, fonts: Str) {
     }
 
     io.write_stdout("{json.encode(reply)}\n")
+    if habit == "ends after each reply" { fail NoAnswer {} }
   })
 }
 
