@@ -23,6 +23,6 @@
 - A passage that no ready helper can take whole waits for any helper that's starting, but not for one that's down.
 - A helper is restarted at once after its first run, and after any run that reached a job or was ready for 10 s. Otherwise it's down, and is retried at growing intervals of up to 30 s.
 - If a helper fails, the whole passage is planned again, so a helper may be sent the same text twice.
-- A helper that declines a piece, changes its text or fails twice on one passage is passed over for all of that passage, and listed as unavailable.
+- A helper that declines a piece, changes its text or fails twice on one passage is passed over for all of that passage, and listed as unavailable. Failing between two of its pieces counts, unless the helper was setting another passage's.
 - A passage is given up after 10 minutes, or ten times `--timeout` if that's longer. At a shutdown, those in hand get about 30 s more.
 - A connection that's silent for a minute between requests is closed. The socket's file stays after the daemon ends, and the next one takes it over.

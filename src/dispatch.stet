@@ -234,10 +234,27 @@ fn set_share(passage: Passage, offers: [Offer], plan: [Piece], offer: Int) -> Sh
   var share: Share = []
   for at, piece in plan {
     if piece.offer != offer { continue }
-    share.push((at, set_piece(offers[offer], passage.spans(piece.first, piece.end))))
+    output = set_piece(
+      offers[offer],
+      passage.spans(piece.first, piece.end),
+    ) catch Setback(setback) {
+      fail if share.is_empty() { setback } else { setback.after_a_piece() }
+    }
+
+    share.push((at, output))
   }
 
   share
+}
+
+// A helper that fails between a passage's pieces has broken on that passage, unless it was on
+// another's job. Otherwise one that ends after every reply would be tried without end.
+fn Setback.after_a_piece(self) -> Setback {
+  if @failure is :stale and Helpers.idle_fault(@helper) is some(reason) {
+    return Setback { helper: @helper, failure: :broke(reason) }
+  }
+
+  self
 }
 
 fn in_order(count: Size, take shares: List<Share>) -> List<Text?> {

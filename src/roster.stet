@@ -18,6 +18,7 @@ pub shared port Helpers = Roster {
   offers,
   states,
   is_starting,
+  idle_fault,
   submit,
   has_job,
   next_job,
@@ -49,6 +50,7 @@ data Job { id: Int, announcement: Int, stage: Stage }
 pub type Roster {
   helpers: Map<Text, State>,
   jobs: List<Job> = [],
+  idle_faults: Map<Text, Text> = Map(),
   last_announcement: Int = 0,
   last_job: Int = 0,
 }
@@ -99,7 +101,13 @@ pub fn Roster.announce(edit self, name: Str, coverage: Frozen<Coverage>) -> Int 
 }
 
 // Forgets all that a helper announced, and ends the jobs that it hasn't finished.
-pub fn Roster.withdraw(edit self, name: Str, reason: Str, absence: Absence) {
+pub fn Roster.withdraw(
+  edit self,
+  name: Str,
+  reason: Str,
+  absence: Absence,
+  was_idle: Bool = false,
+) {
   claim @helpers.get(name) is some(:absent(now)) and now == absence
   claim if (old @helpers).get(name) is some(:ready(offer)) {
     every job in @jobs { job.announcement != offer.number or job.stage is :done(_) }
@@ -116,6 +124,7 @@ pub fn Roster.withdraw(edit self, name: Str, reason: Str, absence: Absence) {
   }
 
   @helpers[name] = :absent(absence)
+  if was_idle { @idle_faults[name] = reason } else { _ = @idle_faults.swap_remove(name) }
   state_changed.wake_all()
 }
 
@@ -140,6 +149,9 @@ pub fn Roster.states(self) -> Map<Text, State> { @helpers }
 pub fn Roster.is_starting(self, name: Str) -> Bool {
   @helpers.get(name) is some(:absent(:starting))
 }
+
+// Returns why the helper's last run ended, if that was while it waited for a job.
+pub fn Roster.idle_fault(self, name: Str) -> Text? { @idle_faults.get(name) }
 
 // Adds a job, and returns its id. The caller has to `forget` it afterward.
 pub fn Roster.submit(edit self, announcement: Int, take spans: List<Span>) -> Int {

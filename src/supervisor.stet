@@ -22,7 +22,7 @@ const steady_after = 10s
 pub data Options { program: cli.Setting, timeout: Duration }
 
 // Why a helper's process can't be used any more.
-data Fault { reason: Text }
+data Fault { reason: Text, was_idle: Bool = false }
 
 // Runs the helper, and starts it again whenever it fails, until the task is canceled.
 pub fn keep_running(name: Str, options: Options) {
@@ -43,6 +43,7 @@ pub fn keep_running(name: Str, options: Options) {
       name,
       fault.reason,
       if restarts_at_once { :starting } else { :down(fault.reason) },
+      fault.was_idle,
     )
     ending = if process is some(started) { started.stop() } else { "" }
     if tasks.is_canceled() { return }
@@ -90,7 +91,7 @@ fn run_once(
   loop {
     request = helper.wait_for_job(number) catch fault {
       if Clock.monotonic() - ready_at >= steady_after { was_steady = true }
-      return fault
+      return Fault { ..fault, was_idle: true }
     }
 
     was_steady = true
