@@ -27,7 +27,8 @@ fn fake_helper() -> u8 {
     else => {}
   }
 
-  io.write_stdout("{json.encode(samples.announcement(fonts))}\n")
+  extra = habit.strip_prefix("follows its announcement with ") else ""
+  io.write_stdout("{json.encode(samples.announcement(fonts))}\n{extra}")
   if habit == "chatters" {
     _ = tasks.sleep(20s)
     io.write_stdout("still here\n")

@@ -45,3 +45,10 @@ test "a helper that writes without being asked has to announce again" {
     expect stage.typeset("𠮷").output is none and stage.typeset("abc").output == "[names abc]"
   })
 }
+
+test "a helper that takes back its announcement in the same write isn't ready" {
+  habit = `follows its announcement with {"characters":[]}` + "\n"
+  with_daemon("names", [("names.habit", habit.bytes)], _ => {
+    expect states() == "wrote without being asked"
+  })
+}
