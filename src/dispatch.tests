@@ -136,7 +136,7 @@ test "passages that were waiting for a helper aren't sent to it with its new fon
 }
 
 test "a passage restarts a helper at most twice, whenever the helper's failure is noticed" {
-  habit = each("crashes", "babbles", "hangs", "ends after each reply")
+  habit = each("crashes", "babbles", "hangs", "ends after each reply", "follows each reply with ?")
   with_daemon("body names", [("body.habit", habit.bytes)], daemon => {
     reply = simulate(only: [], () => typeset("山𠮷毒"))
     expect reply.unavailable.keys() == ["body"]

@@ -63,7 +63,8 @@ fn answer_requests(name: Str, habit: Str, fonts: Str) {
       }
     }
 
-    io.write_stdout("{json.encode(reply)}\n")
+    extra = habit.strip_prefix("follows each reply with ") else ""
+    io.write_stdout("{json.encode(reply)}\n{extra}")
     if habit == "ends after each reply" { fail NoAnswer {} }
   })
 }

@@ -52,3 +52,15 @@ test "a helper that takes back its announcement in the same write isn't ready" {
     expect states() == "wrote without being asked"
   })
 }
+
+test "whatever follows a helper's line is noticed before the helper is sent anything more" {
+  place = each("its announcement", "each reply")
+  extra = each("\n", "\r", " ", "done", "done\n", "\{\}\n", "x".repeat(100_000))
+  with_daemon("body", [("body.habit", "follows {place} with {extra}".bytes)], daemon => {
+    write_file("body.habit", "")
+    wait(5s)
+    expect stage.typeset("山").output == "[body 山]" and stage.typeset("川").output == "[body 川]"
+    expect daemon.stderr().contains("helper body: wrote without being asked")
+    expect daemon.stderr().count("fonts were sent") == 2
+  })
+}
