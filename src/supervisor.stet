@@ -13,6 +13,7 @@ import ./needs { Need }
 import ./roster { Helpers, Outcome }
 
 const max_line_bytes = 64 << 20
+const unasked_output = "wrote without being asked"
 const grace = 2s  // between SIGTERM and SIGKILL
 
 // A helper that lasts this long, or gets as far as a job, isn't failing for reasons of its own.
@@ -104,6 +105,7 @@ type HelperProcess {
   input: net.ConnId,
   output: net.ConnId,
   lines: streams.LineReader,
+  bytes_read: Size = 0,  // including any that `lines` has read ahead
   timeout: Duration,
 }
 
@@ -150,6 +152,8 @@ fn HelperProcess.read_announcement(edit self) -> Coverage {
 
 // Watches the output meanwhile, so that a helper that dies while it's idle is noticed at once.
 fn HelperProcess.wait_for_job(self, announcement: Int) -> Request {
+  if @bytes_read > @lines.at { fail Fault { reason: unasked_output } }
+
   output = @output
   loop {
     var unasked = List<u8>()
@@ -159,7 +163,7 @@ fn HelperProcess.wait_for_job(self, announcement: Int) -> Request {
     )
 
     match heard {
-      :ok(_) => fail Fault { reason: "wrote without being asked" }
+      :ok(_) => fail Fault { reason: unasked_output }
       :closed | :malformed => fail Fault { reason: "ended" }
       :timed_out | :canceled => {}
     }
@@ -195,16 +199,20 @@ fn HelperProcess.set(edit self, request: Request) -> Outcome {
 // Sends the message, if there is one, and reads one line.
 fn HelperProcess.exchange(edit self, message: Str) -> List<u8> {
   tasks.limit_waits(@timeout, () => {
-    has_line = {
+    _ = {
       if not message.is_empty() { @input.add(message) }
-      @output.next_line(edit @lines)
+      @lines.next(() => {
+        chunk = @output.next() else fail Fault { reason: "ended" }
+        @bytes_read += chunk.size
+        chunk
+      })
     } catch e {
+      if e is Fault(fault) { fail fault }
       fail Fault {
         reason: if tasks.is_canceled() { "took over {@timeout}" } else { "failed: {e}" },
       }
     }
 
-    if not has_line { fail Fault { reason: "ended" } }
     copy @lines.line()
   })
 }
