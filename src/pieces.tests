@@ -26,6 +26,10 @@ test "a helper that has the characters needs the features too" {
   expect divided("2027年") == ["latin:2027", "body:年"]
 }
 
+test "a Western word isn't divided to find a helper for its apostrophe" {
+  expect divided("Jun’ichi", helpers: "latin all") == ["Jun’ichi"]
+}
+
 test "a word and its ruby are left out together, if no one helper has both" {
   expect divided("𠮷野《よしの》家") == ["𠮷野《よしの》", "body:家"]
   expect divided("𠮷《ヨシ》") == ["𠮷《ヨシ》"]
