@@ -28,6 +28,14 @@ test "a Western word or number is one cluster" {
   expect divided("ＮＨＫ") == "Ｎ/Ｈ/Ｋ"
 }
 
+test "a word is whole with any apostrophe, hyphen or middle dot, and ends at the last letter" {
+  mark = each("’", "‘", "ʼ", "ʻ", "ʹ", "ʾ", "ʿ", "‐", "‑", "\u{AD}", "·")
+  (before, after) = each(("O", "Brien"), ("é", "a"), ("e\u{301}", "я"), ("1", "000"))
+  word = before + mark + after
+  expect divided("山{word}{mark}s山") == "山/{word}{mark}s/山"
+  expect divided("{mark}{word}{mark}山{mark}") == "{mark}/{word}/{mark}/山/{mark}"
+}
+
 test "a long dash, leader or repeat mark is one cluster" {
   expect divided("あ――……いろ〳〵") == "あ/――/……/い/ろ/〳〵"
 }
