@@ -18,6 +18,7 @@
 - Text is never normalized. A variant and its bare character are announced separately, and neither stands for the other.
 - Line feeds, carriage returns and tabs need no coverage. Spaces and all other characters do.
 - 々, 〆, 〇, ヶ and private-use characters count as kanji when ruby looks for its base.
+- An apostrophe, a hyphen or a middle dot that has Western characters on both sides is part of their word, even if it isn't ASCII. A space ends a word, and so does any other sign that isn't ASCII, such as –, × or °.
 - A helper carries on for as long as it can, so text after a rare character may stay with the helper that set it. The operator's order only breaks ties.
 - Unknown features in an announcement are ignored. A bad character or variant spoils all of it. A helper's line may have up to 64 MiB.
 - A passage that no ready helper can take whole waits for any helper that's starting, but not for one that's down.

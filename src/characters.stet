@@ -40,6 +40,14 @@ fn stay_together(before: Char, after: Char) -> Bool {
   }
 }
 
+// Whether an apostrophe, a hyphen or a middle dot that isn't ASCII is inside a word, as in O’Brien.
+fn is_inside_word(before: Char, mark: Char, rest: Str) -> Bool {
+  mark is '‘' | '’' | 'ʹ'..='ʿ' | '‐' | '‑' | '\u{AD}' | '·'
+    and is_western(before)
+    and rest.chars.first() is some(after)
+    and is_western(after)
+}
+
 // Divides text that has no ruby into its smallest safe parts. A cluster is a character with its
 // variant marker and accents, a Western word or number, or a long dash, leader or repeat mark.
 pub fn clusters(text: Str) -> List<Str> {
@@ -55,14 +63,19 @@ pub fn clusters(text: Str) -> List<Str> {
     invariant (previous is none) == (at == 0) and (at == 0 or start < at)
     invariant found.flat_map(cluster => cluster.bytes) == text.bytes[..start]
 
-    current = first_char(grapheme)
+    (current, end) = (first_char(grapheme), at + grapheme.size)
+    if previous is some(before) and is_inside_word(before, current, text[end..]) {
+      at = end
+      continue
+    }
+
     if previous is some(before) and not stay_together(before, current) {
       found.push(text[start..at])
       start = at
     }
 
     previous = current
-    at += grapheme.size
+    at = end
   }
 
   if start < text.size { found.push(text[start..]) }
