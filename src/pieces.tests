@@ -30,6 +30,10 @@ test "a Western word isn't divided to find a helper for its apostrophe" {
   expect divided("Jun’ichi", helpers: "latin all") == ["Jun’ichi"]
 }
 
+test "brackets and dashes don't go to a helper that can't turn them" {
+  expect divided("＜山－川＞", helpers: "all") == ["＜", "all:山", "－", "all:川", "＞"]
+}
+
 test "a word and its ruby are left out together, if no one helper has both" {
   expect divided("𠮷野《よしの》家") == ["𠮷野《よしの》", "body:家"]
   expect divided("𠮷《ヨシ》") == ["𠮷《ヨシ》"]
