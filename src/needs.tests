@@ -1,3 +1,5 @@
+import unicode
+
 fn labels(text: Str, ruby: Str? = none) -> Text {
   of_span(Span { text, ruby }).map(need => need.label()).join(", ")
 }
@@ -23,6 +25,31 @@ expect labels(" ") == "U+0020"
 test "a cluster's layout follows from its characters" {
   expect layout_of(each("山", "あ", "7", "A", "Ａ", "！", "・")) is none
   expect layout_of(each("。", "「", "ー", "っ", "――", "〜", "㍉")) == :vertical_forms
+}
+
+fn characters_in(first: Int, last: Int) -> List<Char> {
+  List.filled_by(last - first + 1, i => first + i).filter_map(code => Char.of(u32(code)))
+}
+
+test "none of Unicode's brackets, quotes and dashes stands as it is, unless it's a vertical form" {
+  ranges = unicode.category_ranges(each("Ps", "Pe", "Pi", "Pf", "Pd")) else panic("it's a category")
+  for range in ranges.chunks(2) {
+    for c in characters_in(range[0], range[1]) {
+      is_vertical = Int(c) is 0xFE10..=0xFE19 | 0xFE30..=0xFE48
+      expect (c, layout_of("{c}") is none) == (c, is_vertical)
+    }
+  }
+}
+
+test "a half-width sign or kana has the layout of the full-width one" {
+  for c in characters_in(0xFF61, 0xFF9D) {
+    expect (c, layout_of("{c}")) == (c, layout_of(unicode.nfkc("{c}")))
+  }
+}
+
+test "the small kana that Unicode added later are small kana too" {
+  code = each(0x1B132, 0x1B150, 0x1B151, 0x1B152, 0x1B155, 0x1B164, 0x1B165, 0x1B166, 0x1B167)
+  expect layout_of("{Char.of(u32(code)) else panic("it's a character")}") == :vertical_forms
 }
 
 test "two digits or marks share a square, and other Western text lies sideways" {
