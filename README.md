@@ -30,7 +30,7 @@ These are never divided: a character with its variant marker and accents, a word
 | Feature | Is needed for |
 |-|-|
 | `ruby` | ruby |
-| `vertical_forms` | punctuation, brackets, dashes, ー and small kana |
+| `vertical_forms` | brackets, quotation marks and dashes that aren't ASCII, 、。，．：；…, ー, small kana, and a few signs such as ＝ and ㍉. It isn't needed for ！, ？ or ・ |
 | `tate_chu_yoko` | exactly two ASCII digits, or two of `!` and `?` |
 | `sideways` | other Western text, apart from a lone ASCII letter, digit, `!` or `?` |
 

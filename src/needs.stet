@@ -1,6 +1,7 @@
 // Works out which characters and vertical layout features it takes to set a span.
 part needs_proof
 
+import unicode
 import ./characters { begins_with_marker, first_char, is_selector, is_variant_marker }
 import ./passage { Span }
 
@@ -113,14 +114,16 @@ pub fn layout_of(cluster: Str) -> Feature? {
 
 fn has_vertical_form(c: Char) -> Bool {
   match c {
-    '、' | '。' | '，' | '．' | '：' | '；' | '゛' | '゜' => true
-    '〈'..='』' | '【' | '】' | '〔'..='\u{301f}' | '（' | '）' | '［' | '］' | '\u{ff5b}'..='｠' =>
-      true
-    'ー' | '‐' | '–' | '—' | '―' | '─' | '‥' | '…' | '〰' | '゠' | '＝' | '＿' | '￣' => true
+    '\u{0}'..='\u{7F}' => false                                 // ASCII is Western text.
+    '\u{FE10}'..='\u{FE19}' | '\u{FE30}'..='\u{FE48}' => false  // These are vertical already.
+    '、' | '。' | '，' | '．' | '：' | '；' | '゛' | '゜' | '｡' | '､' => true
+    'ー' | '─' | '‥' | '…' | '＜' | '＞' | '＝' | '＿' | '￣' | '｜' | '～' => true
     'ぁ' | 'ぃ' | 'ぅ' | 'ぇ' | 'ぉ' | 'っ' | 'ゃ' | 'ゅ' | 'ょ' | 'ゎ' | 'ゕ' | 'ゖ' => true
     'ァ' | 'ィ' | 'ゥ' | 'ェ' | 'ォ' | 'ッ' | 'ャ' | 'ュ' | 'ョ' | 'ヮ' | 'ヵ' | 'ヶ' => true
-    'ㇰ'..='ㇿ' | '㋿'..='㍗' | '㍻'..='㍿' => true
-    else => false
+    '\u{1B132}' | '\u{1B150}'..='\u{1B152}' | '\u{1B155}' | '\u{1B164}'..='\u{1B167}' => true
+    'ㇰ'..='ㇿ' | 'ｧ'..='ｰ' | '㋿'..='㍗' | '㍻'..='㍿' => true
+    // Unicode's brackets, quotation marks and dashes.
+    else => unicode.category(c).label is "Ps" | "Pe" | "Pi" | "Pf" | "Pd"
   }
 }
 
