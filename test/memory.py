@@ -7,18 +7,26 @@ from harness import announce, daemon, helpers_for
 os.environ["STET_MEMORY"] = "256M"
 
 
-def helpers(count):
-    names = [f"mincho-{number}" for number in range(count)]
+def helpers(count, name_size=9):
+    names = [str(number).rjust(name_size, "m") for number in range(count)]
     for name in names:
         announce(name, characters=["20", "4E00-9FFF"])
     return names
 
 
-# Clients that would need too much memory together take turns.
-with daemon(*helpers(16)), ThreadPoolExecutor(4) as clients:
-    for route in clients.map(helpers_for, ["( " * 15_000] * 4):
-        assert route == [None, "mincho-0"] * 15_000
+# Clients that would need too much memory together take turns, whatever makes their replies large.
+for count, name_size, word, times in [
+    (16, 9, "(", 15_000),
+    (48, 2, "𩸽", 6_000),
+    (8, 200, "(", 12_000),
+    (16, 9, "｜𩸽あいうえお《ほっけ》", 5_000),
+]:
+    names = helpers(count, name_size)
+    with daemon(*names), ThreadPoolExecutor(4) as clients:
+        for route in clients.map(helpers_for, [f"{word} " * times] * 4):
+            assert route == [None, names[0]] * times
 
 # A passage that fits isn't refused because a worse one of its size wouldn't.
-with daemon(*helpers(2)):
-    assert helpers_for("山川" * 170_000) == ["mincho-0"]
+for names in helpers(1), helpers(16):
+    with daemon(*names):
+        assert helpers_for("山川" * 170_000) == names[:1]
