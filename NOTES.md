@@ -26,4 +26,5 @@
 - If a helper fails, the whole passage is planned again, so a helper may be sent the same text twice.
 - A helper that declines a piece, changes its text or fails twice on one passage is passed over for all of that passage, and listed as unavailable. Failing between two of its pieces counts, unless the helper was setting another passage's.
 - A passage is given up after 10 minutes, or ten times `--timeout` if that's longer. At a shutdown, those in hand get about 30 s more.
+- Large passages take turns at memory, by the most that each could need. One is refused as `busy` if it waits for 30 to 60 s, or has to wait when its client has closed its sending side. One that needs more than the daemon's whole limit has its connection closed with no reply.
 - A connection that's silent for a minute between requests is closed. The socket's file stays after the daemon ends, and the next one takes it over.

@@ -2,6 +2,7 @@
 import cores
 import json
 import net
+import runtime
 import tasks
 import server/listener
 import ./client_protocol { HelperStatus, Reply, Request, Status, max_request_bytes, refusal }
@@ -9,9 +10,6 @@ import ./dispatch
 import ./passage
 import ./roster { Helpers, Roster }
 import ./supervisor
-
-// As measured for the worst passage, in which every other character is unsupported.
-const memory_per_request_byte = 640
 
 // Runs until SIGTERM or SIGINT. Returns false if it couldn't listen.
 pub fn serve(socket: Path, names: [Text], options: supervisor.Options) -> Bool {
@@ -23,7 +21,7 @@ pub fn serve(socket: Path, names: [Text], options: supervisor.Options) -> Bool {
       0,
       listener.Options { files_per_connection: 0, shutdown_timeout: 30s },
       _ => Console.line("listening on {socket.display()}"),
-      connection => handle_connection(edit connection, time_limit),
+      connection => handle_connection(edit connection, names, time_limit),
       send_goodbye,
       background: () => tasks.each_index(
         names.size,
@@ -33,14 +31,23 @@ pub fn serve(socket: Path, names: [Text], options: supervisor.Options) -> Bool {
   }
 }
 
-fn handle_connection(edit connection: listener.Connection, time_limit: Duration) {
+fn handle_connection(edit connection: listener.Connection, names: [Text], time_limit: Duration) {
   loop {
     connection.mark_idle()
     line = connection.read_line(max_request_bytes)
     connection.flush()  // An earlier reply shouldn't wait for this request's helpers.
-    connection.reserve_memory(line.size * memory_per_request_byte)
+    connection.reserve_memory(memory_for(line, names))
     connection.send(answer(line, time_limit).line())
   }
+}
+
+// As measured for the worst passage, in which every other character is unsupported, and each of
+// those says what every helper lacks. Most need far less, so a request never waits for more than
+// the daemon can spare.
+fn memory_for(line: [u8], names: [Text]) -> Int {
+  per_character = 440 + names.sum(name => 170 + 3 * name.size)
+  worst = line.utf8_lossy().char_count() * per_character
+  if runtime.read(:memory_limit) is some(limit) { min(worst, limit / 2) } else { worst }
 }
 
 fn answer(line: [u8], time_limit: Duration) -> Reply {
