@@ -174,10 +174,23 @@ fn HelperProcess.wait_for_job(self, announcement: Int) -> Request {
 }
 
 fn HelperProcess.set(edit self, request: Request) -> Outcome {
-  // Output only comes from a reply that has this request's id and its very spans.
+  // Output only comes from a reply that has this request's id, its very spans and no error.
   claim if succeeds and result is :set(output) {
     any json.decode_strict<Reply> returned decoded {
-      decoded.id == request.id and decoded.spans == request.spans and decoded.output == output
+      decoded.id == request.id
+        and decoded.spans == request.spans
+        and decoded.error is none
+        and decoded.output == output
+    }
+  }
+
+  // And such a reply is always used.
+  claim every json.decode_strict<Reply> returned decoded {
+    if decoded.id == request.id
+        and decoded.spans == request.spans
+        and decoded.error is none
+        and decoded.output is some(output) {
+      succeeds and result == :set(output)
     }
   }
 
