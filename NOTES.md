@@ -1,9 +1,12 @@
 # Notes
 
 ## Open questions
-- **How is ruby marked?** SPEC.md doesn't say. This reads the plain-text notation that Aozora Bunko made common, `漢字《かんじ》` and `｜base《reading》`. Any other markup, such as HTML or Aozora's `［＃…］` notes, is ordinary text, and may be divided.
-- **Which vertical features matter?** SPEC.md names none. This has four, and works out from the text which are needed: `ruby`, `vertical_forms`, `tate_chu_yoko` and `sideways`.
+- **How is ruby marked?** SPEC.md doesn't say. This reads the plain-text notation that Aozora Bunko made common, `漢字《かんじ》` and `｜base《reading》`. Any other markup, such as HTML or Aozora's `［＃…］` notes, is ordinary text, and may be divided. So `<ruby>𩸽<rt>ほっけ</rt></ruby>`, or the same in Unicode's annotation characters U+FFF9 to U+FFFB, can have its base and reading set by different helpers. The alternative is to read or refuse those too.
+- **Where does ruby with no ｜ begin?** At the first of the kanji before it. So in `一ヵ月《いっかげつ》`, `霞ケ関《かすみがせき》` and `〓田《よしだ》` it's on the last kanji alone, and the rest of the word may be parted from it. The alternative is to count ヵ, ケ and 〓 as kanji, which would be wrong for some other words.
+- **Are variation selectors the only variant markers?** Here they are. The indicator 〾, which comes before its kanji, and a description such as ⿱土口 are ordinary characters, and may be divided. The alternative is to keep each with its kanji.
+- **Which vertical features matter?** SPEC.md names none. This has four, and works out from the text which are needed: `ruby`, `vertical_forms`, `tate_chu_yoko` and `sideways`. Arrows and most mathematical signs need none, and a Roman numeral such as Ⅷ or a lone Greek letter needs `sideways`. The alternative is to follow Unicode's Vertical_Orientation, or a house style.
 - **May the helper change beside punctuation?** Here it may, since pieces are taken to be runs within a line, and not lines. Forbidding it would leave `「𠮷」` unset whenever the helper that has 𠮷 has no brackets.
+- **Can helpers be trusted not to fall back on another font?** Here they are. The daemon checks the text that a helper repeats, and can't see a look-alike in its output. The alternative is to fix an output format that names each glyph.
 
 ## Rules that always hold
 1. A character is never separated from its variant marker or its ruby.

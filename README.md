@@ -44,7 +44,7 @@ Send one line of JSON, of up to 1 MiB, for each request, and read one line in re
      "unavailable":{}}
 
 - The pieces' `text` rejoins to the passage. If nothing is unsupported, the reply also has their joined `output`.
-- `at` counts bytes. `missing` is what no helper has, and `lacks` is what each would need.
+- `at` counts bytes. `missing` is what no available helper has, and `lacks` is what each would need.
 - `unavailable` says why any helper wasn't considered. If there's one, asking again later may do better.
 
 A request that fails gets `{"type":"error","code":…,"message":…}`, where the code is `bad_request`, `bad_notation`, `too_long`, `busy` or `gave_up`.
@@ -78,9 +78,9 @@ A helper that ends, writes anything else or takes longer than `--timeout` (30s) 
 | **Who's available.** The roster offers every helper that's marked ready, and no other. A reply only calls one unavailable if it wasn't ready, or didn't set a piece of that passage. | How often a piece is tried again, and the reason that's given. |
 | **Output.** Each piece has the output of its own job. The reply has `output` just when every piece was set, and it's theirs, joined in order. | |
 | **What's unsupported.** Only what no available helper can set is left out. `unsupported` lists just those pieces, in order, each with its text and its byte. | `missing` is proved where it's worked out, but not as far as the reply. `lacks` is only tested. |
-| **Helpers' replies.** One is accepted just when it has the right id, an output, no error, and the very text and ruby of its job. | The daemon can't see into the output, so it trusts the helper to have drawn what it says. No test covers that. |
-| **Restarts.** A helper is withdrawn before it's started again. Each process is only offered once it has announced, with that coverage and with no jobs waiting, and only takes the jobs for that announcement. | Noticing that a process has ended or hung. |
+| **Helpers' replies.** One is accepted just when it has the right id, an output, no error, and the very text and ruby of its job. | Reading the reply's JSON. The daemon can't see into the output, so it trusts the helper to have drawn what it says. No test covers that. |
+| **Restarts.** A helper is withdrawn before it's started again. Each process is only offered once it has announced, with that coverage and with no jobs waiting, and only takes the jobs for that announcement. | Noticing that a process has ended, hung or written without being asked. |
 
 The roster, a passage's task and a helper's task are each proved on their own. That they work together is only tested, and so is everything else, including sockets, signals and the commands.
 
-The tests in src/ run the daemon on a simulated machine, with helpers that misbehave, and compare the reading of ruby with a model on thousands of short passages. Those in test/ use real processes and signals, and compare the replies for random passages with a model that tries every route.
+The tests in src/ run the daemon on a simulated machine, with helpers that misbehave, and compare the reading of ruby with a model on thousands of short passages. Those in test/ use real processes, signals and a memory limit, and compare the replies for random passages with a model that tries every route.
