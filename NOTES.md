@@ -1,12 +1,8 @@
 # Notes
 
 ## Open questions
-- **How is ruby marked?** SPEC.md doesn't say. This reads the plain-text notation that Aozora Bunko made common, `漢字《かんじ》` and `｜base《reading》`. Any other markup, such as HTML or Aozora's `［＃…］` notes, is ordinary text, and may be divided. So `<ruby>𩸽<rt>ほっけ</rt></ruby>`, or the same in Unicode's annotation characters U+FFF9 to U+FFFB, can have its base and reading set by different helpers. The alternative is to read or refuse those too.
-- **Where does ruby with no ｜ begin?** At the first of the kanji before it. So in `一ヵ月《いっかげつ》`, `霞ケ関《かすみがせき》` and `〓田《よしだ》` it's on the last kanji alone, and the rest of the word may be parted from it. The alternative is to count ヵ, ケ and 〓 as kanji, which would be wrong for some other words.
-- **Are variation selectors the only variant markers?** Here they are. The indicator 〾, which comes before its kanji, and a description such as ⿱土口 are ordinary characters, and may be divided. The alternative is to keep each with its kanji.
-- **Which vertical features matter?** SPEC.md names none. This has four, and works out from the text which are needed: `ruby`, `vertical_forms`, `tate_chu_yoko` and `sideways`. Arrows and most mathematical signs need none, and a Roman numeral such as Ⅷ or a lone Greek letter needs `sideways`. The alternative is to follow Unicode's Vertical_Orientation, or a house style.
-- **May the helper change beside punctuation?** Here it may, since pieces are taken to be runs within a line, and not lines. Forbidding it would leave `「𠮷」` unset whenever the helper that has 𠮷 has no brackets.
-- **Can helpers be trusted not to fall back on another font?** Here they are. The daemon checks the text that a helper repeats, and can't see a look-alike in its output. The alternative is to fix an output format that names each glyph.
+- **Should a helper that's only starting cost the order list?** Here it does, since the ticket says "unavailable for any line", and `set` calls it unavailable for a line that another helper takes whole. So a `check` just after the daemon starts may have to be run again. The alternative is to overlook such a line, which can't be missing anything.
+- **May a `check` request be two bytes over 1 MiB?** Here it may, since "check" is two bytes longer than "set". Otherwise a line that only just fits would be set, but be too long to check. The alternative is one limit for both, with such a line refused by `set --manuscript` too, though it can be set alone.
 
 ## Rules that always hold
 1. A character is never separated from its variant marker or its ruby.
@@ -15,8 +11,17 @@
 4. A passage stays whole whenever one helper can handle it.
 5. A divided passage changes helper as few times as it can.
 6. A restarted helper is given nothing until it has announced its coverage again, and nothing that was planned for its old coverage.
+7. Each line of a manuscript is set just as it would be alone, and a manuscript's output never has a line lost, repeated, moved or incomplete.
+8. With the same helpers, and none failing, a check finds exactly the pieces and problems that setting would, and no helper is sent anything.
+9. An order list has just the characters and variants that the readable lines use and no helper has, with true counts.
 
 ## Other rules
+- Ruby is marked only as Aozora Bunko marks it, by `漢字《かんじ》` and `｜base《reading》`. Any other markup, such as HTML, Aozora's `［＃…］` notes or Unicode's annotation characters U+FFF9 to U+FFFB, is ordinary text, and may be divided.
+- Ruby with no ｜ begins at the first of the kanji before it. ヵ, ケ and 〓 aren't kanji, so in `一ヵ月《いっかげつ》`, `霞ケ関《かすみがせき》` and `〓田《よしだ》` it's on the last kanji alone.
+- Variation selectors are the only variant markers. The indicator 〾 and a description such as ⿱土口 are ordinary characters, and may be divided.
+- The features are `ruby`, `vertical_forms`, `tate_chu_yoko` and `sideways`, and the text decides which are needed. Arrows and most mathematical signs need none, and a Roman numeral such as Ⅷ or a lone Greek letter needs `sideways`.
+- The helper may change beside punctuation, since pieces are runs within a line, and not lines.
+- Helpers are trusted not to fall back on another font. The daemon checks the text that a helper repeats, and not its output.
 - Doubtful notation refuses the whole passage: ruby that's empty, nested, unclosed on its line or has no base, a variant marker that comes first or follows a control character, and a marker or an accent on ｜, 《 or 》. A stray 》 is plain text.
 - Text is never normalized. A variant and its bare character are announced separately, and neither stands for the other.
 - Line feeds, carriage returns and tabs need no coverage. Spaces and all other characters do.
@@ -31,3 +36,10 @@
 - A passage is given up after 10 minutes, or ten times `--timeout` if that's longer. At a shutdown, those in hand get about 30 s more.
 - Large passages take turns at memory, by the most that each could need. One is refused as `busy` if it waits for 30 to 60 s, or has to wait when its client has closed its sending side. One that needs more than the daemon's whole limit has its connection closed with no reply.
 - A connection that's silent for a minute between requests is closed. The socket's file stays after the daemon ends, and the next one takes it over.
+- Only a line feed ends a manuscript's line, and a carriage return before it stays in the passage. The byte order mark that's skipped takes no column, and any other is a character.
+- A line is too long if its `set` request would be over 1 MiB, once it's written as JSON.
+- A manuscript is read to its end before any line is sent, so one that isn't UTF-8 gives no helper any work. An empty one needs no daemon.
+- When `busy`, `gave_up` or a lost daemon ends a manuscript, the problems or the replies up to there are still printed, but not where to proofread. `--json` changes nothing on standard error.
+- A helper that was unavailable for several lines is named with its first reason.
+- The first helper, whose lines aren't listed for proofreading, is the first that the operator named, even if it's down or sets nothing.
+- If a helper restarts with other fonts during a check, the order list has whatever was missing for any line, and still counts it on every line.
