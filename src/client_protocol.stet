@@ -36,9 +36,18 @@ pub data HelperStatus {
 
 pub type HelperState = starting | ready | down
 
-pub data Refusal { code: RefusalCode, message: Text }
+pub data Refusal {
+  code: RefusalCode,
+  message: Text,
+  at: Size? = none,  // the byte of the passage where bad notation is
+}
+
 pub type RefusalCode = bad_request | bad_notation | too_long | busy | gave_up
 
 pub fn refusal(code: RefusalCode, message: Str) -> Reply { :error(Refusal { code, message }) }
+
+pub fn bad_notation(at: Size, problem: Str) -> Reply {
+  :error(Refusal { code: :bad_notation, message: "at byte {at}: {problem}", at })
+}
 
 pub fn Reply.line(self) -> Text { json.encode(self) + "\n" }

@@ -67,7 +67,7 @@ fn set_passage(text: Str) -> Reply {
   }
 
   parsed = cores.compute(() => Frozen.of(passage.parse(text))) catch e {
-    return refusal(:bad_notation, "at byte {e.at}: {e.problem.message}")
+    return client_protocol.bad_notation(e.at, e.problem.message)
   }
 
   :set(dispatch.set(parsed else fail NoAnswer {}))

@@ -27,10 +27,10 @@ test "what nobody can set is listed, and the rest is still set" {
   })
 }
 
-test "bad notation is refused" {
+test "bad notation is refused, with its byte" {
   with_daemon("body", _ => {
     expect talk([`{"op":"set","text":"山《》"}`])[0]
-      == `{"type":"error","code":"bad_notation","message":"at byte 3: ruby can't be empty"}`
+      == `{"type":"error","code":"bad_notation","message":"at byte 3: ruby can't be empty","at":3}`
   })
 }
 
