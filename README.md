@@ -47,6 +47,8 @@ Send one line of JSON, of up to 1 MiB, for each request, and read one line in re
 - `at` counts bytes. `missing` is what no available helper has, and `lacks` is what each would need.
 - `unavailable` says why any helper wasn't considered. If there's one, asking again later may do better.
 
+`{"op":"check","text":…}` gets what `set` would if no helper failed, with the type `check` and no `output` anywhere. It gives the helpers no work. It may be two bytes over 1 MiB, so that any passage that can be set can be checked.
+
 A request that fails gets `{"type":"error","code":…,"message":…}`, where the code is `bad_request`, `bad_notation`, `too_long`, `busy` or `gave_up`. A `bad_notation` error also has `at`, its byte.
 
 Keep your sending side open until you've read your last reply. A client that closes it early gets `busy` if its request has to wait for memory.

@@ -34,7 +34,7 @@ fn show(reply: Reply, as_json: Bool) -> u8 {
       warn(typeset)
       if typeset.output is none { incomplete } else { 0 }
     }
-    :status(_) => 0
+    :check(_) | :status(_) => 0
     :error(refusal) => io.report(failed, "whocanset: {system.unquoted_line(refusal.message)}")
   }
 }
@@ -43,7 +43,7 @@ fn plain(reply: Reply) -> Text {
   match reply {
     :set(typeset) => typeset.output else ""
     :status(report) => report.helpers.map(helper => describe_helper(helper) + "\n").join("")
-    :error(_) => ""
+    :check(_) | :error(_) => ""
   }
 }
 

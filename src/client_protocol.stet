@@ -5,12 +5,16 @@ import ./unsupported { Unsupported }
 
 pub const max_request_bytes = 1 << 20  // about 350,000 Japanese characters
 
-pub type Request = set(Order) | status
+// A check may be that much longer, so that whatever fits in a `set` request can be checked.
+pub const max_check_bytes = max_request_bytes + "check".size - "set".size
+
+pub type Request = set(Order) | check(Order) | status
 pub Request is Json { tag = :member("op") }
 
 pub data Order { text: Text }
 
-pub type Reply = set(Typeset) | status(Status) | error(Refusal)
+// A check's reply has no `output`, of its own or in a piece.
+pub type Reply = set(Typeset) | check(Typeset) | status(Status) | error(Refusal)
 pub Reply is Json { tag = :member("type") }
 
 pub data Typeset {

@@ -34,11 +34,17 @@ pub fn serve(socket: Path, names: [Text], options: supervisor.Options) -> Bool {
 fn handle_connection(edit connection: listener.Connection, names: [Text], time_limit: Duration) {
   loop {
     connection.mark_idle()
-    line = connection.read_line(max_request_bytes)
+    line = connection.read_line(client_protocol.max_check_bytes)
+    if line.size > max_request_bytes and not is_check(line) { fail listener.EndReason.too_long }
     connection.flush()  // An earlier reply shouldn't wait for this request's helpers.
     connection.reserve_memory(memory_for(line, names))
     connection.send(answer(line, time_limit).line())
   }
+}
+
+fn is_check(line: [u8]) -> Bool {
+  request = json.decode_strict<Request>(line) catch _ { return false }
+  request is :check(_)
 }
 
 // As measured for the worst passage, in which every other character is unsupported, and each of
@@ -52,11 +58,15 @@ fn memory_for(line: [u8], names: [Text]) -> Int {
 
 fn answer(line: [u8], time_limit: Duration) -> Reply {
   request = json.decode_strict<Request>(line) catch e { return refusal(:bad_request, "{e}") }
-  match request {
-    :set(order) => tasks.limit_waits(time_limit, () => set_passage(order.text)) catch NoAnswer(_) {
-      refusal(:gave_up, "the daemon ran out of time for this passage")
-    }
+  tasks.limit_waits(time_limit, () => match request {
+    :set(order) => set_passage(order.text)
+    :check(order) => check_passage(order.text)
     :status => :status(Status { helpers: Helpers.states().map(describe) })
+  }) catch e {
+    match e {
+      passage.BadNotation(bad) => client_protocol.bad_notation(bad.at, bad.problem.message)
+      NoAnswer(_) => refusal(:gave_up, "the daemon ran out of time for this passage")
+    }
   }
 }
 
@@ -66,11 +76,24 @@ fn set_passage(text: Str) -> Reply {
     last dispatch.set(asked) returned reply and asked.text == text and identical(reply, typeset)
   }
 
-  parsed = cores.compute(() => Frozen.of(passage.parse(text))) catch e {
-    return client_protocol.bad_notation(e.at, e.problem.message)
+  :set(dispatch.set(parse(text)))
+}
+
+fn check_passage(text: Str) -> Reply {
+  // No helper is sent anything.
+  claim never uses Helpers.submit
+  claim if succeeds {
+    result is :check(checked)
+      and last dispatch.check(asked) returned reply
+      and asked.text == text
+      and identical(reply, checked)
   }
 
-  :set(dispatch.set(parsed else fail NoAnswer {}))
+  :check(dispatch.check(parse(text)))
+}
+
+fn parse(text: Str) -> Frozen<passage.Passage> {
+  cores.compute(() => Frozen.of(passage.parse(text))) else fail NoAnswer {}
 }
 
 fn describe(name: Text, state: roster.State) -> HelperStatus {

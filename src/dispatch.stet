@@ -59,6 +59,31 @@ pub fn set(passage: Passage) -> Typeset {
   loop {
     invariant every name: Text { not history.passed_over.has(name) or had_setback(name) }
 
+    Planned { offers, plan, unavailable } = take wait_for_plan(passage, history)
+    return carry_out(passage, offers, plan, unavailable) catch Setback(setback) {
+      history.record(setback)
+      continue
+    }
+  }
+}
+
+// Returns what `set` would if no helper failed, without any output.
+pub fn check(passage: Passage) -> Typeset {
+  claim if succeeds {
+    result.output is none and every piece in result.pieces { piece.output is none }
+  }
+
+  Planned { offers, plan, unavailable } = take wait_for_plan(passage, History {})
+  outputs: List<Text?> = List.filled(plan.size, none)
+  left_out = list_unsupported(passage, plan, offers)
+  Typeset { ..assembly.assemble(offers, plan, outputs, left_out, unavailable), output: none }
+}
+
+// A plan, the helpers that it's for, and why the others weren't considered.
+data Planned { offers: List<Offer>, plan: List<Piece>, unavailable: Map<Text, Text> }
+
+fn wait_for_plan(passage: Passage, history: History) -> Planned {
+  loop {
     // There's no wait between these two calls of Helpers, so they see the same roster.
     states = Helpers.states()
     unavailable = history.unavailable(states)
@@ -74,10 +99,7 @@ pub fn set(passage: Passage) -> Typeset {
       continue
     }
 
-    return carry_out(passage, offers, plan, unavailable) catch Setback(setback) {
-      history.record(setback)
-      continue
-    }
+    return Planned { offers, plan, unavailable }
   }
 }
 

@@ -154,3 +154,28 @@ test "however often other passages crash a helper, it isn't counted against this
     expect replies[0].output == "[body 山][names 𠮷]".repeat(4)
   })
 }
+
+test "a check finds the pieces, and sends no helper anything" {
+  with_daemon("body names", daemon => {
+    expect talk([`{"op":"check","text":"𠮷山"}`])[0]
+      == `{"type":"check","pieces":[{"text":"𠮷","helper":"names"},{"text":"山","helper":"body"}],`
+        + `"unsupported":[],"unavailable":{}}`
+    expect not daemon.stderr().contains("were sent")
+  })
+}
+
+test "a check's reply is set's without the output, whether a helper is ready, starting or down" {
+  habit = each("", "loads slowly", "exits")
+  with_daemon("body names", [("names.habit", habit.bytes)], _ => {
+    for text in ["", "山", "あの𠮷", "𩸽と𠮷野《よしの》𠮷山", "山《》"] {
+      order = client_protocol.Order { text }
+      (checked, set) = tasks.all(() => stage.ask(:check(order)), () => stage.ask(:set(order)))
+      if set is :set(reply) {
+        bare = reply.pieces.map(piece => SetPiece { ..piece, output: none })
+        expect checked == :check(Typeset { ..reply, output: none, pieces: bare })
+      } else {
+        expect checked == set
+      }
+    }
+  })
+}

@@ -46,6 +46,11 @@ def check_place(place, before, words, has):
 def check(words, has):
     able = [[name for name in has if WORDS[word] <= has[name]] or [None] for word in words]
     reply = typeset("".join(words))
+    bare = [{key: piece[key] for key in piece if key != "output"} for piece in reply["pieces"]]
+    assert ask({"op": "check", "text": "".join(words)}) == {
+        "type": "check", "pieces": bare, "unsupported": reply["unsupported"], "unavailable": {}
+    }
+
     route = []
     places = iter(reply["unsupported"])
     for piece in reply["pieces"]:
@@ -89,7 +94,9 @@ announce("names", characters=["20BB7"])
 with daemon("body", "names"):
     room = MAX_REQUEST - len(encode({"op": "set", "text": ""}))
     assert helpers_for(" " * room) == ["body"]
-    assert ask({"op": "set", "text": " " * (room + 1)})["code"] == "too_long"
+    assert ask({"op": "check", "text": " " * room})["type"] == "check"
+    for op, excess in itertools.product(["set", "check"], [1, 2, 3]):
+        assert ask({"op": op, "text": " " * (room + excess)})["code"] == "too_long"
 
     sentence = "｜吾輩《わがはい》は猫である。名前はまだ無い。𠮷𩸽"
     count = room // len(sentence.encode())
