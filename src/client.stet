@@ -6,9 +6,8 @@ import net
 import streams
 import system
 import ./client_protocol { HelperStatus, Order, Reply, Request, Typeset }
-import ./unsupported { Unsupported }
 
-const incomplete: u8 = 1
+pub const incomplete: u8 = 1
 pub const failed: u8 = 3
 
 // Has the passage on standard input set, and returns the exit code.
@@ -20,11 +19,20 @@ pub fn set(socket: Path, as_json: Bool) -> u8 {
 pub fn status(socket: Path, as_json: Bool) -> u8 { show(ask(socket, :status), as_json) }
 
 fn ask(socket: Path, request: Request) -> Reply {
-  connection = net.connect_at(socket)
-  connection.add("{json.encode(request)}\n")
-  var lines = streams.LineReader.new(system.no_limit)
-  if not connection.next_line(edit lines) { fail error.other("the daemon didn't reply") }
-  json.decode<Reply>(lines.line())
+  var connection = Connection.open(socket)
+  connection.ask(request)
+}
+
+pub type Connection { socket: net.Conn, lines: streams.LineReader }
+
+pub fn Connection.open(socket: Path) -> Connection {
+  Connection { socket: net.connect_at(socket), lines: streams.LineReader.new(system.no_limit) }
+}
+
+pub fn Connection.ask(edit self, request: Request) -> Reply {
+  @socket.add("{json.encode(request)}\n")
+  if not @socket.next_line(edit @lines) { fail error.other("the daemon didn't reply") }
+  json.decode<Reply>(@lines.line())
 }
 
 fn show(reply: Reply, as_json: Bool) -> u8 {
@@ -60,18 +68,12 @@ fn describe_helper(helper: HelperStatus) -> Text {
 }
 
 fn warn(typeset: Typeset) {
-  for name, reason in typeset.unavailable { io.print_error("{name} was unavailable: {reason}") }
-  for place in typeset.unsupported { io.print_error(describe_place(place)) }
+  warn_of_unavailable(typeset.unavailable)
+  for place in typeset.unsupported {
+    io.print_error("can't set {json.quote(place.text)} at byte {place.at}: {place.reason()}")
+  }
 }
 
-fn describe_place(place: Unsupported) -> Text {
-  why = if place.lacks.is_empty() {
-    "no helper is available"
-  } else if place.missing.is_empty() {
-    place.lacks.map((name, lacking) => "{name} lacks {lacking.join(", ")}").join("; ")
-  } else {
-    "no helper has {place.missing.join(", ")}"
-  }
-
-  "can't set {json.quote(place.text)} at byte {place.at}: {why}"
+pub fn warn_of_unavailable(reasons: Map<Text, Text>) {
+  for name, reason in reasons { io.print_error("{name} was unavailable: {reason}") }
 }

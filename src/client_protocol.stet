@@ -54,4 +54,12 @@ pub fn bad_notation(at: Size, problem: Str) -> Reply {
   :error(Refusal { code: :bad_notation, message: "at byte {at}: {problem}", at })
 }
 
+pub fn Refusal.without_byte(self) -> Text {
+  if @at is some(at) { @message.trim_prefix("at byte {at}: ") } else { @message }
+}
+
+pub fn too_long() -> Reply {
+  refusal(:too_long, "a request can have at most {max_request_bytes} bytes")
+}
+
 pub fn Reply.line(self) -> Text { json.encode(self) + "\n" }

@@ -107,7 +107,7 @@ fn describe(name: Text, state: roster.State) -> HelperStatus {
 fn send_goodbye(socket: net.Conn, reason: listener.EndReason) {
   reply = match reason {
     :full => refusal(:busy, "the daemon is too busy")
-    :too_long => refusal(:too_long, "a request can have at most {max_request_bytes} bytes")
+    :too_long => client_protocol.too_long()
     :draining | :idle | :stopped(_) | :closed | :aborted => return
   }
 

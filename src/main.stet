@@ -4,6 +4,7 @@ import io
 import ./client
 import ./daemon
 import ./dispatch
+import ./manuscript_client
 import ./roster { Helpers }
 import ./sample_helper
 import ./supervisor
@@ -17,7 +18,7 @@ claim never uses Helpers.finish except [supervisor.run_once]
 // Routes vertical Japanese text to the typesetting helpers that can set it.
 type Command =
   | serve(helpers: Names, Serve)  // run the daemon, with these helpers in order of preference
-  | set(Ask)  // have the daemon set the passage on standard input
+  | set(SetOptions)  // have the daemon set the passage on standard input
   | status(Ask)  // list the daemon's helpers
   | sample_helper(name: Text, announcement: cli.File)  // act as a helper that writes HTML
 
@@ -32,11 +33,18 @@ data Ask {
   json: Bool,        // print the daemon's whole reply
 }
 
+data SetOptions {
+  socket: cli.File,  // where the daemon listens
+  json: Bool,        // print the daemon's whole reply
+  manuscript: Bool,  // set each line as a passage of its own
+}
+
 type Names = List<Text> where are_names(it), "name one or more helpers, each once"
 type Timeout = Duration where it > 0s, "has to be more than 0s"
 
 Command is cli.Cli
 Ask is cli.Cli { socket as "--socket PATH" }
+SetOptions is cli.Cli { socket as "--socket PATH" }
 
 Serve is cli.Cli {
   socket as "--socket PATH", run as "--run PROGRAM", timeout as "--timeout DURATION"
@@ -57,6 +65,7 @@ fn run_command_line(command: Command) -> u8 {
       options = supervisor.Options { program: run, timeout }
       if daemon.serve(socket.path(), names, options) { 0 } else { 1 }
     }
+    :set(ask) if ask.manuscript => manuscript_client.set(ask.socket.path())
     :set(ask) => client.set(ask.socket.path(), ask.json)
     :status(ask) => client.status(ask.socket.path(), ask.json)
     :sample_helper(name, announcement) => {

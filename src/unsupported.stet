@@ -11,6 +11,16 @@ pub data Unsupported {
   lacks: Map<Text, List<Text>>,  // what each helper would need
 }
 
+pub fn Unsupported.reason(self) -> Text {
+  if @lacks.is_empty() {
+    "no helper is available"
+  } else if @missing.is_empty() {
+    @lacks.map((name, lacking) => "{name} lacks {lacking.join(", ")}").join("; ")
+  } else {
+    "no helper has {@missing.join(", ")}"
+  }
+}
+
 pub fn list(passage: Passage, plan: [Piece], offers: [Offer]) -> List<Unsupported> {
   // Each piece that has no helper is listed, in order, and no other is.
   claim places(result) == without_helper(passage, plan)

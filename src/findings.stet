@@ -1,0 +1,70 @@
+// What the replies to a manuscript's lines add up to.
+import json
+import ./client_protocol { Refusal, Reply, Typeset }
+
+pub data Problem { line: Int, column: Int, words: Text }
+
+pub fn Problem.describe(self) -> Text { "{@line}:{@column}: {@words}" }
+
+pub type Findings {
+  pub readonly outputs: List<Text?> = [],  // one for each line so far
+  pub readonly problems: List<Problem> = [],
+  pub readonly unavailable: Map<Text, Text> = Map(),  // each helper's first reason
+}
+
+pub fn Findings.new() -> Findings { Findings {} }
+
+pub fn Findings.next_line(self) -> Int { @outputs.size + 1 }
+
+// Takes the reply to the next line. Fails with a refusal that isn't the line's own fault.
+pub fn Findings.add(edit self, line: Str, reply: Reply) {
+  claim if succeeds { @outputs == old @outputs + [output_of(reply)] }
+
+  match reply {
+    :set(typeset) | :check(typeset) => @add_typeset(line, typeset)
+    :error(refusal) => @add_refusal(line, refusal)
+    :status(_) => panic("a passage isn't answered with a status")
+  }
+}
+
+fn Findings.add_typeset(edit self, line: Str, typeset: Typeset) {
+  for name, reason in typeset.unavailable { _ = @unavailable.get_or_insert(name, reason) }
+
+  var column = 1, counted: Size = 0
+  for place in typeset.unsupported {
+    column += line[counted..place.at].char_count()
+    counted = place.at
+    words = "can't set {json.quote(place.text)}: {place.reason()}"
+    @problems.push(Problem { line: @next_line(), column, words })
+  }
+
+  @outputs.push(typeset.output)
+}
+
+fn Findings.add_refusal(edit self, line: Str, refusal: Refusal) {
+  at = match refusal.code {
+    :bad_notation => refusal.at else fail refusal
+    :too_long => 0
+    :bad_request | :busy | :gave_up => fail refusal
+  }
+
+  column = line[..at].char_count() + 1
+  @problems.push(Problem { line: @next_line(), column, words: refusal.without_byte() })
+  @outputs.push(none)
+}
+
+// Returns the lines' outputs, joined, if every line has one.
+pub fn Findings.joined_output(self) -> Text? {
+  claim (result is not none) == every output in @outputs { output is not none }
+  claim if result is some(text) {
+    text.bytes == @outputs.flat_map(output => (output else "").bytes)
+  }
+
+  var joined = ""
+  for output in @outputs { joined.add(try output) }
+  joined
+}
+
+pub spec fn output_of(reply: Reply) -> Text? {
+  if reply is :set(typeset) | :check(typeset) { typeset.output } else { none }
+}

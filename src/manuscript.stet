@@ -1,0 +1,34 @@
+// Divides a manuscript into lines, each of which is a passage of its own.
+const byte_order_mark = "\u{FEFF}"
+
+pub data NotUtf8 { line: Int }
+
+// Each line keeps its line feed.
+pub fn lines(manuscript: [u8]) -> List<Str> {
+  // The lines rejoin to the manuscript, and are cut after each line feed and nowhere else.
+  claim if succeeds {
+    result.flat_map(line => line.bytes) == (manuscript.strip_prefix("\u{FEFF}") else manuscript)
+  }
+
+  claim if succeeds {
+    every i, line in result {
+      is_one_line(line) and (i == result.size - 1 or is_ended(line))
+    }
+  }
+
+  text = manuscript.strip_prefix(byte_order_mark) else manuscript
+  var found = List<Str>(), start: Size = 0
+  while start < text.size {
+    end = if text[start..].find('\n') is some(at) { start + at + 1 } else { text.size }
+    found.push(text[start..end].utf8() else fail NotUtf8 { line: found.size + 1 })
+    start = end
+  }
+
+  found
+}
+
+spec fn is_one_line(line: [u8]) -> Bool {
+  line.size > 0 and every i in 0..line.size - 1 { line[i] != '\n' }
+}
+
+spec fn is_ended(line: [u8]) -> Bool { line.size > 0 and line[line.size - 1] == '\n' }

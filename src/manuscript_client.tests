@@ -1,0 +1,106 @@
+import tasks
+import unix
+import server/scenarios { CommandResult, run_command, start_command, wait }
+import ./stage { with_daemon }
+
+with scenarios
+
+fn run_set(input: [u8]) -> CommandResult {
+  run_command("set --manuscript --socket set.sock", input: input)
+}
+
+const draft = "葛\u{E0101}の𩸽と𩸽\n山《やま\n\n𠮷田と𩸽《ほっけ》"
+const problems_in_draft = """
+  1:1: can't set "葛\u{E0101}": no helper has U+845B U+E0101
+  1:4: can't set "𩸽": no helper has U+29E3D
+  1:6: can't set "𩸽": no helper has U+29E3D
+  2:2: ruby needs a 》 on the same line, before any other notation
+  4:4: can't set "𩸽《ほっけ》": no helper has U+29E3D
+
+  """
+
+test "each line is set as it would be alone" {
+  with_daemon("body names", _ => {
+    text = "𠮷田《よしだ》さん\nありがとう\n"
+    expect run_set(text)
+      == CommandResult { stdout: "[names (𠮷田:よしだ)さん\n][body ありがとう\n]" }
+    expect run_command("set --socket set.sock", input: text).stdout
+      == "[names (𠮷田:よしだ)さん\nありがとう\n]"
+  })
+}
+
+test "every problem is reported by its line and column, and then nothing is printed" {
+  with_daemon("body names", _ => {
+    expect run_set(draft) == CommandResult { exit_code: 1, stderr: problems_in_draft }
+  })
+}
+
+test "an empty manuscript prints nothing" {
+  with_daemon("body", _ => expect run_set(each("", "\u{FEFF}")) == CommandResult {})
+}
+
+test "a helper that declines a line spoils only that line" {
+  with_daemon("body names", [("body.habit", "refuses")], _ => {
+    expect run_set("山\n毒\n川\n") == CommandResult {
+      exit_code: 1,
+      stderr: "body was unavailable: refused: no thanks\n"
+        + "2:1: can't set \"毒\": no helper has U+6BD2\n",
+    }
+  })
+}
+
+test "a helper that's unavailable for several lines is named once" {
+  with_daemon("body spare", [("body.habit", "refuses"), ("spare.fonts", "body")], _ => {
+    expect run_set("毒\n山\n毒") == CommandResult {
+      stdout: "[spare 毒\n][body 山\n][spare 毒]",
+      stderr: "body was unavailable: refused: no thanks\n",
+    }
+  })
+}
+
+test "a line that's tried again after a crash is neither lost nor repeated" {
+  with_daemon("body", [("body.habit", "crashes")], _ => {
+    scenarios.write_file("body.habit", "loads slowly")
+    expect run_set("山\n毒\n川") == CommandResult { stdout: "[body 山\n][body 毒\n][body 川]" }
+  })
+}
+
+test "a manuscript that isn't UTF-8 is refused before any of it is set" {
+  with_daemon("body names", daemon => {
+    expect run_set(concat(["山\n", [0xFF], "\n川\n"]))
+      == CommandResult { exit_code: 3, stderr: "whocanset: line 2: the manuscript isn't UTF-8\n" }
+    expect not daemon.stderr().contains("were sent")
+  })
+}
+
+test "a daemon that gives up or is lost ends the manuscript at that line" {
+  (signal, reason) = each(
+    (unix.SignalKind.term, "the daemon ran out of time for this passage"),
+    (unix.SignalKind.kill, "the daemon didn't reply"),
+  )
+  with_daemon("body", [("body.habit", "hangs")], daemon => {
+    command = start_command("set --manuscript --socket set.sock", piped_input: "山\n毒\n川\n".bytes)
+    wait(5s)
+    daemon.signal(signal)
+    expect command.wait_for_exit(60s) == 3
+    expect command.stdout() == "" and command.stderr() == "whocanset: line 2: {reason}\n"
+  })
+}
+
+test "input may arrive more slowly than the daemon would wait" {
+  with_daemon("body", _ => {
+    command = start_command("set --manuscript --socket set.sock")
+    command.type_text("山\n")
+    wait(2m)
+    command.type_text("川\n")
+    command.close_input()
+    expect command.wait_for_exit(5s) == 0 and command.stdout() == "[body 山\n][body 川\n]"
+  })
+}
+
+test "manuscripts that are set at once each get their own lines" {
+  with_daemon("body names", _ => {
+    results = simulate(only: [], () => tasks.map_index(3, i => run_set("{i}\n𠮷{i}")))
+    for i, result in results { expect result.stdout == "[body {i}\n][names 𠮷][body {i}]" }
+  })
+}
