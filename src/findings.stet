@@ -1,6 +1,7 @@
 // What the replies to a manuscript's lines add up to.
 import json
 import ./client_protocol { Refusal, Reply, Typeset }
+import ./manuscript { LineList }
 
 pub data Problem { line: Int, column: Int, words: Text }
 
@@ -10,6 +11,7 @@ pub type Findings {
   pub readonly outputs: List<Text?> = [],  // one for each line so far
   pub readonly problems: List<Problem> = [],
   pub readonly unavailable: Map<Text, Text> = Map(),  // each helper's first reason
+  lines_by_helper: Map<Text, LineList> = Map(),
 }
 
 pub fn Findings.new() -> Findings { Findings {} }
@@ -30,12 +32,19 @@ pub fn Findings.add(edit self, line: Str, reply: Reply) {
 fn Findings.add_typeset(edit self, line: Str, typeset: Typeset) {
   for name, reason in typeset.unavailable { _ = @unavailable.get_or_insert(name, reason) }
 
+  number = @next_line()
+  for piece in typeset.pieces {
+    if piece.helper is some(name) {
+      @lines_by_helper.get_or_insert(name, LineList.new()).add(number)
+    }
+  }
+
   var column = 1, counted: Size = 0
   for place in typeset.unsupported {
     column += line[counted..place.at].char_count()
     counted = place.at
     words = "can't set {json.quote(place.text)}: {place.reason()}"
-    @problems.push(Problem { line: @next_line(), column, words })
+    @problems.push(Problem { line: number, column, words })
   }
 
   @outputs.push(typeset.output)
@@ -63,6 +72,18 @@ pub fn Findings.joined_output(self) -> Text? {
   var joined = ""
   for output in @outputs { joined.add(try output) }
   joined
+}
+
+// Says which lines each helper after the first has a part in. `helpers` is in the operator's order.
+pub fn Findings.where_to_proofread(self, helpers: [Text]) -> List<Text> {
+  var entries = List<Text>()
+  for at, name in helpers {
+    if at > 0 and @lines_by_helper.get(name) is some(lines) {
+      entries.push("{name}: {lines.describe()}")
+    }
+  }
+
+  entries
 }
 
 pub spec fn output_of(reply: Reply) -> Text? {

@@ -19,6 +19,7 @@ claim never uses Helpers.finish except [supervisor.run_once]
 type Command =
   | serve(helpers: Names, Serve)  // run the daemon, with these helpers in order of preference
   | set(SetOptions)  // have the daemon set the passage on standard input
+  | check(Ask)  // list the problems in the manuscript on standard input, without setting it
   | status(Ask)  // list the daemon's helpers
   | sample_helper(name: Text, announcement: cli.File)  // act as a helper that writes HTML
 
@@ -67,6 +68,7 @@ fn run_command_line(command: Command) -> u8 {
     }
     :set(ask) if ask.manuscript => manuscript_client.set(ask.socket.path())
     :set(ask) => client.set(ask.socket.path(), ask.json)
+    :check(ask) => manuscript_client.check(ask.socket.path())
     :status(ask) => client.status(ask.socket.path(), ask.json)
     :sample_helper(name, announcement) => {
       sample_helper.run(name, announcement.path())

@@ -27,6 +27,20 @@ pub fn lines(manuscript: [u8]) -> List<Str> {
   found
 }
 
+// Lines have to be added in order.
+pub type LineList { pub readonly numbers: List<Int> = [] }
+
+pub fn LineList.new() -> LineList { LineList {} }
+
+pub fn LineList.add(edit self, line: Int) {
+  if @numbers.last() != line { @numbers.push(line) }
+}
+
+pub fn LineList.describe(self) -> Text {
+  listed = @numbers.map(number => "{number}").join(", ")
+  if @numbers.size == 1 { "line {listed}" } else { "lines {listed}" }
+}
+
 spec fn is_one_line(line: [u8]) -> Bool {
   line.size > 0 and every i in 0..line.size - 1 { line[i] != '\n' }
 }

@@ -14,7 +14,7 @@ import ./manuscript
 pub fn set(socket: Path) -> u8 {
   input = io.read_stdin()
   lines = manuscript.lines(input) catch e { return give_up(e.line, "the manuscript isn't UTF-8") }
-  Survey { found, stopped } = survey(socket, lines)
+  Survey { found, stopped, .. } = survey(socket, lines, :set)
 
   client.warn_of_unavailable(found.unavailable)
   for problem in found.problems { io.print_error(problem.describe()) }
@@ -24,33 +24,66 @@ pub fn set(socket: Path) -> u8 {
   0
 }
 
+// Reports what setting standard input would run into, and returns the exit code.
+pub fn check(socket: Path) -> u8 {
+  input = io.read_stdin()
+  lines = manuscript.lines(input) catch e { return give_up(e.line, "the manuscript isn't UTF-8") }
+  Survey { found, helpers, stopped } = survey(socket, lines, :check)
+
+  client.warn_of_unavailable(found.unavailable)
+  print(found.problems.map(problem => problem.describe()))
+  if stopped is some(reason) { return give_up(found.next_line(), reason) }
+
+  print(found.where_to_proofread(helpers))
+  if found.problems.is_empty() { 0 } else { client.incomplete }
+}
+
+// Escapes what a terminal would act on, as `io.print_error` does for `set`.
+fn print(entries: [Text]) {
+  io.write_stdout(entries.map(entry => "{system.unquoted_line(entry)}\n").join(""))
+}
+
 fn give_up(line: Int, reason: Str) -> u8 {
   io.report(client.failed, "whocanset: line {line}: {system.unquoted_line(reason)}")
 }
 
-// `stopped` says why the next line wasn't answered, unless every line was.
-data Survey { found: Findings, stopped: Text? = none }
+type Task = set | check
 
-fn survey(socket: Path, lines: [Str]) -> Survey {
-  var found = Findings.new()
+data Survey {
+  found: Findings,
+  helpers: List<Text> = [],  // in the operator's order, for a check
+  stopped: Text? = none,     // why the next line wasn't answered, unless every line was
+}
+
+fn survey(socket: Path, lines: [Str], task: Task) -> Survey {
+  var found = Findings.new(), helpers = List<Text>()
   if lines.is_empty() { return Survey { found } }
 
   {
     var connection = Connection.open(socket)
-    for line in lines { found.add(line, reply_to(edit connection, line)) }
+    if task is :check { helpers = helper_names(edit connection) }
+    for line in lines { found.add(line, reply_to(edit connection, line, task)) }
   } catch e {
     return Survey { found, stopped: if e is Refusal(refusal) { refusal.message } else { "{e}" } }
   }
 
-  Survey { found }
+  Survey { found, helpers }
 }
 
-// A line that's too long isn't sent, since the daemon would close the connection.
-fn reply_to(edit connection: Connection, line: Str) -> Reply {
-  request = Request.set(Order { text: line })
-  if json.encode(request).size > client_protocol.max_request_bytes {
+fn helper_names(edit connection: Connection) -> List<Text> {
+  match connection.ask(:status) {
+    :status(status) => status.helpers.map(helper => helper.name)
+    :error(refusal) => fail refusal
+    :set(_) | :check(_) => panic("a status request isn't answered with a passage")
+  }
+}
+
+// A line that's too long to set isn't sent, since the daemon would close the connection.
+fn reply_to(edit connection: Connection, line: Str, task: Task) -> Reply {
+  order = Order { text: line }
+  if json.encode(Request.set(order)).size > client_protocol.max_request_bytes {
     return client_protocol.too_long()
   }
 
-  connection.ask(request)
+  connection.ask(if task is :set { :set(order) } else { :check(order) })
 }

@@ -9,6 +9,8 @@ fn run_set(input: [u8]) -> CommandResult {
   run_command("set --manuscript --socket set.sock", input: input)
 }
 
+fn run_check(input: [u8]) -> CommandResult { run_command("check --socket set.sock", input: input) }
+
 const draft = "葛\u{E0101}の𩸽と𩸽\n山《やま\n\n𠮷田と𩸽《ほっけ》"
 const problems_in_draft = """
   1:1: can't set "葛\u{E0101}": no helper has U+845B U+E0101
@@ -36,11 +38,15 @@ test "every problem is reported by its line and column, and then nothing is prin
 }
 
 test "an empty manuscript prints nothing" {
-  with_daemon("body", _ => expect run_set(each("", "\u{FEFF}")) == CommandResult {})
+  with_daemon("body", _ => {
+    empty = each("", "\u{FEFF}")
+    expect run_set(empty) == CommandResult {} and run_check(empty) == CommandResult {}
+  })
 }
 
 test "a helper that declines a line spoils only that line" {
   with_daemon("body names", [("body.habit", "refuses")], _ => {
+    expect run_check("山\n毒\n川\n") == CommandResult {}
     expect run_set("山\n毒\n川\n") == CommandResult {
       exit_code: 1,
       stderr: "body was unavailable: refused: no thanks\n"
@@ -67,7 +73,8 @@ test "a line that's tried again after a crash is neither lost nor repeated" {
 
 test "a manuscript that isn't UTF-8 is refused before any of it is set" {
   with_daemon("body names", daemon => {
-    expect run_set(concat(["山\n", [0xFF], "\n川\n"]))
+    command = each("set --manuscript", "check")
+    expect run_command("{command} --socket set.sock", input: concat(["山\n", [0xFF], "\n川\n"]))
       == CommandResult { exit_code: 3, stderr: "whocanset: line 2: the manuscript isn't UTF-8\n" }
     expect not daemon.stderr().contains("were sent")
   })
@@ -102,5 +109,45 @@ test "manuscripts that are set at once each get their own lines" {
   with_daemon("body names", _ => {
     results = simulate(only: [], () => tasks.map_index(3, i => run_set("{i}\n𠮷{i}")))
     for i, result in results { expect result.stdout == "[body {i}\n][names 𠮷][body {i}]" }
+  })
+}
+
+test "a check says where to proofread, in the operator's order, and gives helpers no work" {
+  with_daemon("body names latin", daemon => {
+    expect run_check("𠮷田《よしだ》さん\nありがとう\n")
+      == CommandResult { stdout: "names: line 1\n" }
+    expect run_check("𠮷") == CommandResult { stdout: "names: line 1\n" }
+    expect run_check("abc\n𠮷山𠮷\n山\n𠮷abc")
+      == CommandResult { stdout: "names: lines 2, 4\nlatin: lines 1, 4\n" }
+    expect not daemon.stderr().contains("were sent")
+  })
+}
+
+test "a check has the problems that setting has, in the same words" {
+  with_daemon("body names", _ => {
+    text = each(draft, "\u{7F}\u{85}\u{202E}\u{1B}\\\"\n山")
+    problems = run_set(text).stderr
+    expect problems.starts_with("1:1: ") and run_check(text).exit_code == 1
+    expect run_check(text).stdout.lines().filter(line => line[0].is_digit()) == problems.lines()
+  })
+}
+
+test "a check waits for a helper that's starting" {
+  with_daemon("body names", [("names.habit", "loads slowly")], _ => {
+    expect run_check("𠮷\n") == CommandResult { stdout: "names: line 1\n" }
+  })
+}
+
+test "a check that loses its daemon has the problems so far, and nothing else" {
+  with_daemon("body names", [("names.habit", "loads slowly")], daemon => {
+    command = start_command("check --socket set.sock", piped_input: "山《》\n𩸽\n".bytes)
+    wait(1s)
+    daemon.signal(:kill)
+    expect command.wait_for_exit(5s) == 3
+    expect command.stdout() == "1:2: ruby can't be empty\n"
+    expect command.stderr() == "whocanset: line 2: the daemon didn't reply\n"
+
+    absent = run_check("山")
+    expect absent.exit_code == 3 and absent.stderr.starts_with("whocanset: line 1: ")
   })
 }
