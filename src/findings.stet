@@ -2,6 +2,8 @@
 import json
 import ./client_protocol { Refusal, Reply, Typeset }
 import ./manuscript { LineList }
+import ./order_list { OrderList }
+import ./passage
 
 pub data Problem { line: Int, column: Int, words: Text }
 
@@ -12,6 +14,8 @@ pub type Findings {
   pub readonly problems: List<Problem> = [],
   pub readonly unavailable: Map<Text, Text> = Map(),  // each helper's first reason
   lines_by_helper: Map<Text, LineList> = Map(),
+  missing: Set<Text> = Set(),
+  refused_lines: Set<Int> = Set(),
 }
 
 pub fn Findings.new() -> Findings { Findings {} }
@@ -45,6 +49,7 @@ fn Findings.add_typeset(edit self, line: Str, typeset: Typeset) {
     counted = place.at
     words = "can't set {json.quote(place.text)}: {place.reason()}"
     @problems.push(Problem { line: number, column, words })
+    @missing.extend(place.missing)
   }
 
   @outputs.push(typeset.output)
@@ -59,6 +64,7 @@ fn Findings.add_refusal(edit self, line: Str, refusal: Refusal) {
 
   column = line[..at].char_count() + 1
   @problems.push(Problem { line: @next_line(), column, words: refusal.without_byte() })
+  @refused_lines.add(@next_line())
   @outputs.push(none)
 }
 
@@ -72,6 +78,23 @@ pub fn Findings.joined_output(self) -> Text? {
   var joined = ""
   for output in @outputs { joined.add(try output) }
   joined
+}
+
+// Returns none if any helper was unavailable, since it may have what the others lack. A reply only
+// names what's missing once for each place, so the lines are read again to count it.
+pub fn Findings.order_list(self, lines: [Str]) -> List<Text>? {
+  claim (result is none) == not @unavailable.is_empty()
+
+  if not @unavailable.is_empty() { return none }
+  if @missing.is_empty() { return [] }
+
+  var list = OrderList.new(@missing)
+  for at, line in lines {
+    if @refused_lines.has(at + 1) { continue }
+    list.add_line(at + 1, passage.parse(line) catch _ { panic("the daemon could read this line") })
+  }
+
+  list.entries()
 }
 
 // Says which lines each helper after the first has a part in. `helpers` is in the operator's order.

@@ -19,7 +19,7 @@ claim never uses Helpers.finish except [supervisor.run_once]
 type Command =
   | serve(helpers: Names, Serve)  // run the daemon, with these helpers in order of preference
   | set(SetOptions)  // have the daemon set the passage on standard input
-  | check(Ask)  // list the problems in the manuscript on standard input, without setting it
+  | check(Ask)  // list a manuscript's problems and missing characters, without setting it
   | status(Ask)  // list the daemon's helpers
   | sample_helper(name: Text, announcement: cli.File)  // act as a helper that writes HTML
 

@@ -34,6 +34,12 @@ pub fn check(socket: Path) -> u8 {
   print(found.problems.map(problem => problem.describe()))
   if stopped is some(reason) { return give_up(found.next_line(), reason) }
 
+  if found.order_list(lines) is some(entries) {
+    print(entries)
+  } else {
+    io.print_error("there's no order list, since an unavailable helper may have what's missing")
+  }
+
   print(found.where_to_proofread(helpers))
   if found.problems.is_empty() { 0 } else { client.incomplete }
 }

@@ -151,3 +151,71 @@ test "a check that loses its daemon has the problems so far, and nothing else" {
     expect absent.exit_code == 3 and absent.stderr.starts_with("whocanset: line 1: ")
   })
 }
+
+test "a check has the problems, then the order list, then where to proofread" {
+  with_daemon("body names", _ => {
+    expect run_check(draft) == CommandResult {
+      exit_code: 1,
+      stdout: problems_in_draft + """
+        missing "𩸽" U+29E3D: 3, on lines 1, 4
+        missing "葛\u{E0101}" U+845B U+E0101: 1, on line 1
+        names: line 4
+
+        """,
+    }
+  })
+}
+
+test "ties go by first use, and what some helper has isn't ordered" {
+  with_daemon("body names", _ => {
+    expect run_check("\u{FEFF}𩸽𠀋𠀋𩸽\r\n𠮷《ヨシ》\r\n") == CommandResult {
+      exit_code: 1,
+      stdout: """
+        1:1: can't set "𩸽𠀋𠀋𩸽": no helper has U+29E3D, U+2000B
+        2:1: can't set "𠮷《ヨシ》": body lacks U+20BB7; names lacks U+30E8, U+30B7
+        missing "𩸽" U+29E3D: 2, on line 1
+        missing "𠀋" U+2000B: 2, on line 1
+
+        """,
+    }
+  })
+}
+
+test "the order list counts ruby and variants, but no notation, feature or refused line" {
+  with_daemon("names", _ => {
+    text = "｜𩸽《𠀋𠀋》｜｜\n𩸽𩸽《》\n𩸽\u{E0100}葛\u{E0100}葛っ"
+    expect run_check(text).stdout.lines().filter(line => line.starts_with("missing")) == [
+      `missing "𠀋" U+2000B: 2, on line 1`,
+      `missing "𩸽" U+29E3D: 1, on line 1`,
+      `missing "｜" U+FF5C: 1, on line 1`,
+      "missing \"𩸽\u{E0100}\" U+29E3D U+E0100: 1, on line 3",
+      `missing "葛" U+845B: 1, on line 3`,
+    ]
+  })
+}
+
+test "there's no order list if a helper was unavailable" {
+  with_daemon("body names", [("names.habit", "exits")], _ => {
+    expect run_check("𠮷\n𠮷\n") == CommandResult {
+      exit_code: 1,
+      stdout: """
+        1:1: can't set "𠮷": no helper has U+20BB7
+        2:1: can't set "𠮷": no helper has U+20BB7
+
+        """,
+      stderr: """
+        names was unavailable: ended
+        there's no order list, since an unavailable helper may have what's missing
+
+        """,
+    }
+  })
+}
+
+test "nor is there if the helper was only unavailable for another line" {
+  with_daemon("body names", [("names.habit", "loads slowly")], _ => {
+    result = run_check("山\n𩸽")
+    expect result.stdout == "2:1: can't set \"𩸽\": no helper has U+29E3D\n"
+    expect result.stderr.starts_with("names was unavailable: starting\nthere's no order list")
+  })
+}
