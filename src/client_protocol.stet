@@ -1,4 +1,5 @@
 // What a client and the daemon say to each other: one line of JSON for each request and each reply.
+import format
 import json { Json }
 import ./coverage { Summary }
 import ./unsupported { Unsupported }
@@ -63,3 +64,10 @@ pub fn too_long() -> Reply {
 }
 
 pub fn Reply.line(self) -> Text { json.encode(self) + "\n" }
+
+// The reply to one of a manuscript's lines, as `--json` prints it.
+data NumberedReply is Json { reply: format.Flat<Reply>, line: Int }
+
+pub fn Reply.numbered_line(self, line: Int) -> Text {
+  json.encode(NumberedReply { reply: format.Flat(self), line }) + "\n"
+}

@@ -66,9 +66,9 @@ fn run_command_line(command: Command) -> u8 {
       options = supervisor.Options { program: run, timeout }
       if daemon.serve(socket.path(), names, options) { 0 } else { 1 }
     }
-    :set(ask) if ask.manuscript => manuscript_client.set(ask.socket.path())
+    :set(ask) if ask.manuscript => manuscript_client.set(ask.socket.path(), ask.json)
     :set(ask) => client.set(ask.socket.path(), ask.json)
-    :check(ask) => manuscript_client.check(ask.socket.path())
+    :check(ask) => manuscript_client.check(ask.socket.path(), ask.json)
     :status(ask) => client.status(ask.socket.path(), ask.json)
     :sample_helper(name, announcement) => {
       sample_helper.run(name, announcement.path())

@@ -11,36 +11,45 @@ import ./findings { Findings }
 import ./manuscript
 
 // Has each line of standard input set, and returns the exit code.
-pub fn set(socket: Path) -> u8 {
+pub fn set(socket: Path, as_json: Bool) -> u8 {
   input = io.read_stdin()
   lines = manuscript.lines(input) catch e { return give_up(e.line, "the manuscript isn't UTF-8") }
-  Survey { found, stopped, .. } = survey(socket, lines, :set)
+  Survey { found, replies, stopped, .. } = survey(socket, lines, :set, as_json)
 
   client.warn_of_unavailable(found.unavailable)
   for problem in found.problems { io.print_error(problem.describe()) }
+  if as_json { io.write_stdout(replies) }
   if stopped is some(reason) { return give_up(found.next_line(), reason) }
 
-  io.write_stdout(found.joined_output() else return client.incomplete)
+  output = found.joined_output() else return client.incomplete
+  if not as_json { io.write_stdout(output) }
   0
 }
 
 // Reports what setting standard input would run into, and returns the exit code.
-pub fn check(socket: Path) -> u8 {
+pub fn check(socket: Path, as_json: Bool) -> u8 {
   input = io.read_stdin()
   lines = manuscript.lines(input) catch e { return give_up(e.line, "the manuscript isn't UTF-8") }
-  Survey { found, helpers, stopped } = survey(socket, lines, :check)
+  Survey { found, replies, helpers, stopped } = survey(socket, lines, :check, as_json)
 
   client.warn_of_unavailable(found.unavailable)
-  print(found.problems.map(problem => problem.describe()))
+  if as_json {
+    io.write_stdout(replies)
+  } else {
+    print(found.problems.map(problem => problem.describe()))
+  }
+
   if stopped is some(reason) { return give_up(found.next_line(), reason) }
 
-  if found.order_list(lines) is some(entries) {
-    print(entries)
-  } else {
+  if not found.unavailable.is_empty() {
     io.print_error("there's no order list, since an unavailable helper may have what's missing")
   }
 
-  print(found.where_to_proofread(helpers))
+  if not as_json {
+    if found.order_list(lines) is some(entries) { print(entries) }
+    print(found.where_to_proofread(helpers))
+  }
+
   if found.problems.is_empty() { 0 } else { client.incomplete }
 }
 
@@ -57,23 +66,28 @@ type Task = set | check
 
 data Survey {
   found: Findings,
-  helpers: List<Text> = [],  // in the operator's order, for a check
+  replies: Text = "",        // for --json
+  helpers: List<Text> = [],  // in the operator's order, for where to proofread
   stopped: Text? = none,     // why the next line wasn't answered, unless every line was
 }
 
-fn survey(socket: Path, lines: [Str], task: Task) -> Survey {
-  var found = Findings.new(), helpers = List<Text>()
-  if lines.is_empty() { return Survey { found } }
+fn survey(socket: Path, lines: [Str], task: Task, as_json: Bool) -> Survey {
+  var done = Survey { found: Findings.new() }
+  if lines.is_empty() { return done }
 
   {
     var connection = Connection.open(socket)
-    if task is :check { helpers = helper_names(edit connection) }
-    for line in lines { found.add(line, reply_to(edit connection, line, task)) }
+    if task is :check and not as_json { done.helpers = helper_names(edit connection) }
+    for at, line in lines {
+      reply = reply_to(edit connection, line, task)
+      if as_json { done.replies.add(reply.numbered_line(at + 1)) }
+      done.found.add(line, reply)
+    }
   } catch e {
-    return Survey { found, stopped: if e is Refusal(refusal) { refusal.message } else { "{e}" } }
+    done.stopped = if e is Refusal(refusal) { refusal.message } else { "{e}" }
   }
 
-  Survey { found, helpers }
+  done
 }
 
 fn helper_names(edit connection: Connection) -> List<Text> {

@@ -1,3 +1,4 @@
+import json
 import tasks
 import unix
 import server/scenarios { CommandResult, run_command, start_command, wait }
@@ -217,5 +218,50 @@ test "nor is there if the helper was only unavailable for another line" {
     result = run_check("山\n𩸽")
     expect result.stdout == "2:1: can't set \"𩸽\": no helper has U+29E3D\n"
     expect result.stderr.starts_with("names was unavailable: starting\nthere's no order list")
+  })
+}
+
+test "--json has one reply for each line, with its number" {
+  with_daemon("body names", _ => {
+    checked = run_command("check --json --socket set.sock", input: "山\n川《》")
+    refused = `{"type":"error","line":2,"code":"bad_notation",`
+      + `"message":"at byte 3: ruby can't be empty","at":3}`
+    expect checked.exit_code == 1 and checked.stderr == ""
+    expect checked.stdout.lines() == [
+      `{"type":"check","line":1,"pieces":[{"text":"山\n","helper":"body"}],`
+        + `"unsupported":[],"unavailable":{}}`,
+      refused,
+    ]
+
+    typeset = run_command("set --manuscript --json --socket set.sock", input: "山\n川《》")
+    expect typeset.exit_code == 1 and typeset.stderr == "2:2: ruby can't be empty\n"
+    expect typeset.stdout.lines() == [
+      `{"type":"set","line":1,"output":"[body 山\n]",`
+        + `"pieces":[{"text":"山\n","helper":"body","output":"[body 山\n]"}],`
+        + `"unsupported":[],"unavailable":{}}`,
+      refused,
+    ]
+  })
+}
+
+test "--json prints nothing but replies, and exits as it would without" {
+  with_daemon("body names", _ => {
+    command = each("set --manuscript", "check")
+    (text, exit_code, count) = each(("", 0, 0), ("𠮷\n山\n", 0, 2), (draft, 1, 4))
+    result = run_command("{command} --json --socket set.sock", input: text)
+    expect result.exit_code == exit_code and result.stdout.lines().size == count
+    for at, reply in result.stdout.lines() { expect json.parse(reply).at("line").int() == at + 1 }
+  })
+}
+
+test "--json ends with the reply that ended the manuscript" {
+  with_daemon("body", [("body.habit", "hangs")], daemon => {
+    command =
+      start_command("set --manuscript --json --socket set.sock", piped_input: "山\n毒\n川".bytes)
+    wait(5s)
+    daemon.signal(:term)
+    expect command.wait_for_exit(60s) == 3
+    [_, last] = command.stdout().lines() else panic("two lines were answered")
+    expect last.starts_with(`{"type":"error","line":2,"code":"gave_up",`)
   })
 }
