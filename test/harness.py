@@ -41,11 +41,11 @@ def wait_until(condition):
 
 
 @contextlib.contextmanager
-def daemon(*arguments):
+def daemon(*arguments, helper="./helper"):
     with open("helper", "w") as file:
         file.write(HELPER)
     os.chmod("helper", 0o755)
-    command = [PROGRAM, "serve", "--socket", "set.sock", "--run", "./helper", *arguments]
+    command = [PROGRAM, "serve", "--socket", "set.sock", "--run", helper, *arguments]
     with subprocess.Popen(command, stdout=subprocess.PIPE) as process:
         try:
             assert process.stdout.readline().startswith(b"listening")
@@ -56,7 +56,7 @@ def daemon(*arguments):
 
 
 def encode(request):
-    return json.dumps(request, ensure_ascii=False).encode()
+    return json.dumps(request, ensure_ascii=False, separators=(",", ":")).encode()
 
 
 def ask(request):

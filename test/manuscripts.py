@@ -1,0 +1,135 @@
+#!/usr/bin/env python3
+"""Manuscripts with the sample helpers: random ones against a model, and then the largest."""
+import collections, json, os, random, socket, subprocess, threading
+from harness import MAX_REQUEST, PROGRAM, ask, daemon, encode
+
+SAMPLE_HELPER = os.path.join(os.path.dirname(os.path.abspath(__file__)), "../demo/helper")
+SET, CHECK = ["set", "--manuscript"], ["check"]
+TOO_LONG = "a request can have at most 1048576 bytes"
+
+# Each word, with its characters and variants that neither sample helper has.
+WORDS = {
+    "山": [], "あ": [], "𠮷": [], "。": [], "葛": [], "葛\U000e0100": [], "\r": [], "｜｜": [],
+    "｜𠮷《ヨシ》": [], "《》": [], "｜山《": [],
+    "𩸽": ["𩸽"], "𠀋": ["𠀋"], "é": ["é"], "葛\U000e0101": ["葛\U000e0101"],
+    "𩸽\U000e0100": ["𩸽\U000e0100"], "｜𩸽山《𠀋あ𠀋》": ["𩸽", "𠀋", "𠀋"],
+}
+
+
+def run(command, text, at="set.sock"):
+    done = subprocess.run(
+        [PROGRAM, *command, "--socket", at], input=text.encode(), capture_output=True, timeout=300
+    )
+    return done.returncode, done.stdout.decode(), done.stderr.decode()
+
+
+def quote(text):
+    return json.dumps(text, ensure_ascii=False)
+
+
+def listed(numbers):
+    numbers = sorted(set(numbers))
+    return ("line " if len(numbers) == 1 else "lines ") + ", ".join(map(str, numbers))
+
+
+def problems_in(reply):
+    """Each problem's byte and words."""
+    if reply["type"] == "error":
+        yield reply["at"], reply["message"].split(": ", 1)[1]
+    for place in reply.get("unsupported", []):
+        lacks = "; ".join(f"{name} lacks {', '.join(what)}" for name, what in place["lacks"].items())
+        why = "no helper has " + ", ".join(place["missing"]) if place["missing"] else lacks
+        yield place["at"], f"can't set {quote(place['text'])}: {why}"
+
+
+def compare(lines):
+    """Both commands have to agree with each line being set alone."""
+    problems, output, uses, proofread, replies = "", "", collections.defaultdict(list), [], []
+    for number, words in enumerate(lines, 1):
+        line = "".join(words)
+        reply = ask({"op": "set", "text": line})
+        replies.append({**reply, "line": number})
+        output += reply.get("output", "")
+        for at, why in problems_in(reply):
+            problems += f"{number}:{len(line.encode()[:at].decode()) + 1}: {why}\n"
+        if reply["type"] == "set":
+            for word in words:
+                for glyph in WORDS.get(word, []):
+                    uses[glyph].append(number)
+            proofread += [number for piece in reply["pieces"] if piece.get("helper") == "names"]
+
+    report = problems
+    for glyph, numbers in sorted(uses.items(), key=lambda use: -len(use[1])):
+        label = " ".join(f"U+{ord(c):04X}" for c in glyph)
+        report += f"missing {quote(glyph)} {label}: {len(numbers)}, on {listed(numbers)}\n"
+    report += f"names: {listed(proofread)}\n" if proofread else ""
+
+    text, code = "".join(sum(lines, [])), 1 if problems else 0
+    assert run(CHECK, text) == (code, report, ""), text
+    assert run(SET, text) == (code, "" if problems else output, problems), text
+    assert list(map(json.loads, run(SET + ["--json"], text)[1].splitlines())) == replies, text
+
+
+with daemon("body", "names", helper=SAMPLE_HELPER):
+    assert run(SET, "𠮷田《よしだ》さん\nありがとう\n") == (
+        0,
+        '<span class="names"><ruby>𠮷田<rt>よしだ</rt></ruby>さん\n</span>'
+        '<span class="body">ありがとう\n</span>',
+        "",
+    )
+
+    rng = random.Random(1)
+    for _ in range(100):
+        words = rng.sample(list(WORDS), rng.randint(1, 8))
+        lines = [rng.choices(words, k=rng.randrange(7)) + ["\n"] for _ in range(rng.randrange(12))]
+        compare(lines + [[rng.choice(words)]] * rng.randrange(2))
+
+    # Lines carry on after one that's too long, whose characters aren't counted.
+    text = "山\n" + "あ" * 400_000 + "𠀋\n𩸽"
+    problems = f'2:1: {TOO_LONG}\n3:1: can\'t set "𩸽": no helper has U+29E3D\n'
+    assert run(CHECK, text) == (1, problems + 'missing "𩸽" U+29E3D: 1, on line 3\n', "")
+    assert run(SET, text) == (1, "", problems)
+    assert json.loads(run(CHECK + ["--json"], text)[1].splitlines()[1]) == {
+        "type": "error", "code": "too_long", "message": TOO_LONG, "line": 2
+    }
+
+    # The commands agree on the longest line, with what JSON adds to it.
+    tabs = "\t" * 1000
+    longest = tabs + " " * (MAX_REQUEST - len(encode({"op": "set", "text": tabs + "\n"})))
+    assert run(CHECK, longest + "\n") == (0, "", "")
+    assert run(SET, longest + "\n") == (0, f'<span class="body">{longest}\n</span>', "")
+    assert run(CHECK, longest + " \n") == (1, f"1:1: {TOO_LONG}\n", "")
+    assert run(SET, longest + " \n") == (1, "", f"1:1: {TOO_LONG}\n")
+
+    assert run(CHECK, "𩸽あ" * 149_000)[1].endswith(
+        '1:297999: can\'t set "𩸽": no helper has U+29E3D\nmissing "𩸽" U+29E3D: 149000, on line 1\n'
+    )
+
+    book = "｜吾輩《わがはい》は猫である。\n" * 100_000
+    html = '<span class="body"><ruby>吾輩<rt>わがはい</rt></ruby>は猫である。\n</span>' * 100_000
+    assert run(CHECK, book) == (0, "", "")
+    assert run(SET, book) == (0, html, "")
+
+
+def be_busy_at_line_2(listener):
+    done = {"pieces": [], "unavailable": {}, "unsupported": []}
+    place = {"at": 0, "text": "𩸽", "missing": ["U+29E3D"], "lacks": {"body": ["U+29E3D"]}}
+    with listener.accept()[0] as connection:
+        for request in map(json.loads, connection.makefile("rb")):
+            if request["op"] == "status":
+                reply = {"type": "status", "helpers": [{"name": "body", "state": "ready"}]}
+            elif request["text"] == "𩸽\n":
+                reply = {"type": request["op"], **done, "unsupported": [place]}
+            else:
+                reply = {"type": "error", "code": "busy", "message": "the daemon is too busy"}
+            connection.sendall(encode(reply) + b"\n")
+
+
+with socket.socket(socket.AF_UNIX) as listener:
+    listener.bind("busy.sock")
+    listener.listen()
+    problem = '1:1: can\'t set "𩸽": no helper has U+29E3D\n'
+    message = "whocanset: line 2: the daemon is too busy\n"
+    for command, expected in (CHECK, (3, problem, message)), (SET, (3, "", problem + message)):
+        threading.Thread(target=be_busy_at_line_2, args=[listener], daemon=True).start()
+        assert run(command, "𩸽\n山\n川\n", at="busy.sock") == expected
