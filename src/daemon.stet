@@ -93,6 +93,8 @@ fn check_passage(text: Str) -> Reply {
 }
 
 fn parse(text: Str) -> Frozen<passage.Passage> {
+  claim if succeeds { result.text == text }
+
   cores.compute(() => Frozen.of(passage.parse(text))) else fail NoAnswer {}
 }
 

@@ -55,6 +55,17 @@ pub fn set(passage: Passage) -> Typeset {
     }
   }
 
+  // The pieces and the places are those of the one plan that `check` finds too.
+  claim if succeeds {
+    last Helpers.offers returned ready
+      and shows(
+        passage,
+        available(ready, result),
+        pieces.divide(passage, available(ready, result)),
+        result,
+      )
+  }
+
   var history = History {}
   loop {
     invariant every name: Text { not history.passed_over.has(name) or had_setback(name) }
@@ -73,6 +84,29 @@ pub fn check(passage: Passage) -> Typeset {
     result.output is none and every piece in result.pieces { piece.output is none }
   }
 
+  // For the same helpers, it has the pieces and the places that `set` has.
+  claim if succeeds {
+    last Helpers.offers returned ready
+      and shows(
+        passage,
+        available(ready, result),
+        pieces.divide(passage, available(ready, result)),
+        result,
+      )
+  }
+
+  // The pieces rejoin to exactly the original text.
+  claim if succeeds {
+    result.pieces.flat_map(piece => piece.text.bytes) == passage.text.bytes
+  }
+
+  // A helper is unavailable just when it isn't ready.
+  claim if succeeds {
+    last Helpers.states returned states and every name: Text {
+      result.unavailable.has(name) == (states.get(name) is some(:absent(_)))
+    }
+  }
+
   Planned { offers, plan, unavailable } = take wait_for_plan(passage, History {})
   outputs: List<Text?> = List.filled(plan.size, none)
   left_out = list_unsupported(passage, plan, offers)
@@ -83,6 +117,21 @@ pub fn check(passage: Passage) -> Typeset {
 data Planned { offers: List<Offer>, plan: List<Piece>, unavailable: Map<Text, Text> }
 
 fn wait_for_plan(passage: Passage, history: History) -> Planned {
+  claim if succeeds {
+    last Helpers.offers returned ready
+      and identical(result.offers, ready.filter(offer => not result.unavailable.has(offer.name)))
+  }
+
+  claim if succeeds {
+    last Helpers.states returned states and every name: Text {
+      result.unavailable.has(name)
+        == (states.get(name) is some(:absent(_)) or history.passed_over.has(name))
+    }
+  }
+
+  claim if succeeds { is_plan(passage, result.offers, result.plan) }
+  claim if succeeds { result.plan == pieces.divide(passage, result.offers) }
+
   loop {
     // There's no wait between these two calls of Helpers, so they see the same roster.
     states = Helpers.states()
@@ -105,6 +154,7 @@ fn wait_for_plan(passage: Passage, history: History) -> Planned {
 
 fn make_plan(passage: Passage, offers: [Offer]) -> List<Piece> {
   claim if succeeds { is_plan(passage, offers, result) }
+  claim if succeeds { result == pieces.divide(passage, offers) }
 
   plan = cores.compute(() => pieces.divide(passage, offers)) else fail NoAnswer {}
   prove identical(plan, pieces.divide(passage, offers))
@@ -145,6 +195,7 @@ fn carry_out(
   claim if succeeds { is_whole_if_possible(passage, offers, result.pieces) }
   claim if succeeds { has_fewest_changes(passage, offers, result.pieces) }
   claim if succeeds { sums_up_its_pieces(result) }
+  claim if succeeds { shows(passage, offers, plan, result) }
 
   outputs = set_pieces(passage, offers, plan)
   left_out = list_unsupported(passage, plan, offers)

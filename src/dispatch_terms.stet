@@ -25,6 +25,16 @@ spec fn reports(offers: [Offer], plan: [Piece], parts: [SetPiece]) -> Bool {
   }
 }
 
+// Whether a reply has just this plan's pieces, with their helpers, and lists those that have none.
+spec fn shows(passage: Passage, offers: [Offer], plan: [Piece], reply: Typeset) -> Bool {
+  unsupported.places(reply.unsupported) == unsupported.without_helper(passage, plan)
+    and reply.pieces.size == plan.size
+    and every at, piece in plan {
+      reply.pieces[at].text == piece.text
+        and reply.pieces[at].helper == assembly.helper_name(offers, piece.offer)
+    }
+}
+
 spec fn is_whole_if_possible(passage: Passage, offers: [Offer], parts: [SetPiece]) -> Bool {
   not pieces.one_can_set_all(passage, offers)
     or (parts.size <= 1 and every part in parts { part.output is not none })

@@ -19,6 +19,8 @@ pub fn lines(manuscript: [u8]) -> List<Str> {
   text = manuscript.strip_prefix(byte_order_mark) else manuscript
   var found = List<Str>(), start: Size = 0
   while start < text.size {
+    invariant start <= text.size and found.flat_map(line => line.bytes) == text[..start]
+
     end = if text[start..].find('\n') is some(at) { start + at + 1 } else { text.size }
     found.push(text[start..end].utf8() else fail NotUtf8 { line: found.size + 1 })
     start = end
@@ -33,6 +35,10 @@ pub type LineList { pub readonly numbers: List<Int> = [] }
 pub fn LineList.new() -> LineList { LineList {} }
 
 pub fn LineList.add(edit self, line: Int) {
+  claim every number: Int {
+    @numbers.has(number) == ((old @numbers).has(number) or number == line)
+  }
+
   if @numbers.last() != line { @numbers.push(line) }
 }
 

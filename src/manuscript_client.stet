@@ -12,6 +12,23 @@ import ./manuscript
 
 // Has each line of standard input set, and returns the exit code.
 pub fn set(socket: Path, as_json: Bool) -> u8 {
+  // What's printed has the output for each line, in order, and nothing else.
+  claim before io.write_stdout(printed) {
+    if not as_json {
+      last manuscript.lines returned lines
+        and last survey returned done
+        and done.found.outputs.size == lines.size
+        and are_answers_to(lines, :set, done.found.outputs)
+        and (every output in done.found.outputs { output is not none })
+        and printed == done.found.outputs.flat_map(output => (output else "").bytes)
+    }
+  }
+
+  // It's printed once if the command succeeds, and otherwise not at all.
+  claim if succeeds and not as_json {
+    io.write_stdout.calls.size == if result == 0 { 1 } else { 0 }
+  }
+
   input = io.read_stdin()
   lines = manuscript.lines(input) catch e { return give_up(e.line, "the manuscript isn't UTF-8") }
   Survey { found, replies, stopped, .. } = survey(socket, lines, :set, as_json)
@@ -28,6 +45,8 @@ pub fn set(socket: Path, as_json: Bool) -> u8 {
 
 // Reports what setting standard input would run into, and returns the exit code.
 pub fn check(socket: Path, as_json: Bool) -> u8 {
+  claim before Connection.ask(_, request) { request is not :set(_) }
+
   input = io.read_stdin()
   lines = manuscript.lines(input) catch e { return give_up(e.line, "the manuscript isn't UTF-8") }
   Survey { found, replies, helpers, stopped } = survey(socket, lines, :check, as_json)
@@ -72,6 +91,10 @@ data Survey {
 }
 
 fn survey(socket: Path, lines: [Str], task: Task, as_json: Bool) -> Survey {
+  claim if result.stopped is none {
+    result.found.outputs.size == lines.size and are_answers_to(lines, task, result.found.outputs)
+  }
+
   var done = Survey { found: Findings.new() }
   if lines.is_empty() { return done }
 
@@ -79,6 +102,8 @@ fn survey(socket: Path, lines: [Str], task: Task, as_json: Bool) -> Survey {
     var connection = Connection.open(socket)
     if task is :check and not as_json { done.helpers = helper_names(edit connection) }
     for at, line in lines {
+      invariant done.found.outputs.size == at and are_answers_to(lines, task, done.found.outputs)
+
       reply = reply_to(edit connection, line, task)
       if as_json { done.replies.add(reply.numbered_line(at + 1)) }
       done.found.add(line, reply)
@@ -100,10 +125,30 @@ fn helper_names(edit connection: Connection) -> List<Text> {
 
 // A line that's too long to set isn't sent, since the daemon would close the connection.
 fn reply_to(edit connection: Connection, line: Str, task: Task) -> Reply {
+  claim if succeeds and findings.output_of(result) is some(output) {
+    was_answered(line, task, output)
+  }
+
   order = Order { text: line }
   if json.encode(Request.set(order)).size > client_protocol.max_request_bytes {
     return client_protocol.too_long()
   }
 
   connection.ask(if task is :set { :set(order) } else { :check(order) })
+}
+
+// Whether each output that there is came from its own line's request.
+spec fn are_answers_to(lines: [Str], task: Task, outputs: [Text?]) -> Bool {
+  outputs.size <= lines.size and every at, output in outputs {
+    if output is some(text) { was_answered(lines[at], task, text) }
+  }
+}
+
+spec fn was_answered(line: Str, task: Task, output: Text) -> Bool {
+  any Connection.ask(_, request) returned reply {
+    request is :set(order) | :check(order)
+      and (request is :set(_)) == (task is :set)
+      and order.text == line
+      and findings.output_of(reply) == output
+  }
 }

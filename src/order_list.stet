@@ -2,7 +2,7 @@
 import json
 import ./manuscript { LineList }
 import ./needs { Need }
-import ./passage { Passage }
+import ./passage { Passage, Unit }
 
 pub data Tally { count: Int, lines: LineList }
 
@@ -12,16 +12,34 @@ pub type OrderList { missing: Set<Text>, tallies: Map<Need, Tally> = Map() }
 pub fn OrderList.new(take missing: Set<Text>) -> OrderList { OrderList { missing } }
 
 pub fn OrderList.add_line(edit self, line: Int, passage: Passage) {
-  for unit in passage.units {
-    for need in needs.of_span(unit.span) { @add(line, need) }
+  // Each use of a missing character or variant is counted once, and nothing else is.
+  claim every need: Need {
+    @count(need) == old @count(need) + if @is_wanted(need) { uses(passage.units, need) } else { 0 }
+  }
+
+  for at, unit in passage.units {
+    invariant identical(@missing, old @missing)
+    invariant every need: Need {
+      @count(need)
+        == old @count(need) + if @is_wanted(need) { uses(passage.units[..at], need) } else { 0 }
+    }
+
+    @add_each(line, needs.of_span(unit.span))
   }
 }
 
-fn OrderList.add(edit self, line: Int, need: Need) {
-  if need is :feature(_) or not @missing.has(need.label()) { return }
-  edit tally = @tallies.get_or_insert(need, Tally { count: 0, lines: LineList.new() })
-  tally.count += 1
-  tally.lines.add(line)
+fn OrderList.add_each(edit self, line: Int, used: [Need]) {
+  claim identical(@missing, old @missing)
+  claim every need: Need {
+    @count(need) == old @count(need) + if @is_wanted(need) { used.count_of(need) } else { 0 }
+  }
+
+  for need in used {
+    if need is :feature(_) or not @missing.has(need.label()) { continue }
+    edit tally = @tallies.get_or_insert(need, Tally { count: 0, lines: LineList.new() })
+    tally.count += 1
+    tally.lines.add(line)
+  }
 }
 
 // The most frequent comes first. The sort is stable, so ties go by first use.
@@ -39,4 +57,14 @@ fn describe(need: Need, tally: Tally) -> Text {
   }
 
   "missing {json.quote(text)} {need.label()}: {tally.count}, on {tally.lines.describe()}"
+}
+
+spec fn OrderList.count(self, need: Need) -> Int { @tallies.get(need)?.count else 0 }
+
+spec fn OrderList.is_wanted(self, need: Need) -> Bool {
+  need is not :feature(_) and @missing.has(need.label())
+}
+
+spec fn uses(units: [Unit], need: Need) -> Int {
+  units.flat_map(unit => needs.of_span(unit.span)).count_of(need)
 }
