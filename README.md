@@ -34,9 +34,30 @@ These are never divided: a character with its variant marker and accents, a word
 | `tate_chu_yoko` | exactly two ASCII digits, or two of `!` and `?` |
 | `sideways` | other Western text, apart from a lone ASCII letter, digit, `!` or `?` |
 
+## Manuscripts
+
+`set --manuscript` and `check` read a manuscript of any size on standard input. Each line, with its line feed, is a passage of its own, so one rare name doesn't change the font of a chapter. A byte order mark at the start is skipped.
+
+    $ printf '𩸽と𩸽\n山《やま\n𠮷田\n' | tmp/main check --socket tmp/set.sock
+    1:1: can't set "𩸽": no helper has U+29E3D
+    1:3: can't set "𩸽": no helper has U+29E3D
+    2:2: ruby needs a 》 on the same line, before any other notation
+    missing "𩸽" U+29E3D: 2, on line 1
+    names: line 3
+
+`check` gives the helpers no work, and prints three things:
+
+1. **The problems,** as `LINE:COLUMN: `. These are each unsupported place, a line's first bad notation, and a line that's too long for a request. Both numbers count from 1, and columns count code points, notation included.
+2. **The order list.** It has each character or variant that no helper has, with its uses in text and ruby, most frequent first and then by first use. Lines that were refused aren't counted. If a helper was unavailable for any line, even one that was only starting, the list is left out and standard error says why.
+3. **Where to proofread:** the lines that each helper after the first would have a part in.
+
+`set --manuscript` prints the lines' outputs, joined, if there's no problem. Otherwise it prints none, and the problems go to standard error.
+
+Both name each unavailable helper once on standard error, and exit with 1 if there's a problem. A manuscript that isn't UTF-8, `busy`, `gave_up` or a lost daemon ends them with 3 and a message that names the line, and with no joined output or order list. With `--json`, standard output instead has one reply for each line, with `"line":N` added.
+
 ## Writing a client
 
-Send one line of JSON, of up to 1 MiB, for each request, and read one line in reply. The requests are `{"op":"status"}` and `{"op":"set","text":"𩸽だ"}`. With only `body` running, the reply to that is:
+Send one line of JSON, of up to 1 MiB, for each request, and read one line in reply. The requests are `{"op":"status"}`, `{"op":"set","text":"𩸽だ"}` and `check`, below. With only `body` running, the reply to that `set` is:
 
     {"type":"set",
      "pieces":[{"text":"𩸽"},{"text":"だ","helper":"body","output":"<span class=\"body\">だ</span>"}],
@@ -84,7 +105,10 @@ A helper that ends, writes anything else or takes longer than `--timeout` (30s) 
 | **What's unsupported.** Only what no available helper can set is left out. `unsupported` lists just those pieces, in order, each with its text and its byte. | `missing` is proved where it's worked out, but not as far as the reply. `lacks` is only tested. |
 | **Helpers' replies.** One is accepted just when it has the right id, an output, no error, and the very text and ruby of its job. | Reading the reply's JSON. The daemon can't see into the output, so it trusts the helper to have drawn what it says. No test covers that. |
 | **Restarts.** A helper is withdrawn before it's started again. Each process is only offered once it has announced, with that coverage and with no jobs waiting, and only takes the jobs for that announcement. | Noticing that a process has ended, hung or written without being asked. |
+| **Checks.** A `check` request gives no helper a job, and its reply has no output. For the same available helpers, it has the same pieces, helpers and unsupported places as `set`'s. The `check` command never sends a `set`. | That `missing` and `lacks` are the same too, and turning a place into a line, a column and words. |
+| **A manuscript's output.** Its lines rejoin to it, and are cut just after each line feed. Without `--json`, `set --manuscript` prints only if every line has output. It then prints, once and in order, the output of a `set` request for each line alone. | That a manuscript with no problem is printed at all, and `--json`. |
+| **Counts.** Adding a line to the order list counts each use of a missing character or variant once, in text and ruby, and nothing else. | Which lines are added, gathering what's missing from the replies, the lists of lines, and sorting and printing the entries. |
 
-The roster, a passage's task and a helper's task are each proved on their own. That they work together is only tested, and so is everything else, including sockets, signals and the commands.
+The roster, a passage's task and a helper's task are each proved on their own. That they work together is only tested, and so is everything else, including sockets, signals and the rest of the commands.
 
-The tests in src/ run the daemon on a simulated machine, with helpers that misbehave, and compare the reading of ruby with a model on thousands of short passages. Those in test/ use real processes, signals and a memory limit, and compare the replies for random passages with a model that tries every route.
+The tests in src/ run the daemon on a simulated machine, with helpers that misbehave, and compare the reading of ruby with a model on thousands of short passages. Those in test/ use real processes, signals and a memory limit, and compare the replies for random passages with a model that tries every route. They also compare both commands, on random manuscripts, with setting each line alone.

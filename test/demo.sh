@@ -16,3 +16,14 @@ code=0
 printf '𩸽を焼く' | "$PROGRAM" set --socket set.sock 2> errors || code=$?
 test $code = 1
 test "$(cat errors)" = "can't set \"𩸽\" at byte 0: no helper has U+29E3D"
+
+code=0
+printf '𩸽と𩸽\n山《やま\n𠮷田\n' | "$PROGRAM" check --socket set.sock > report || code=$?
+test $code = 1
+diff - report <<'END'
+1:1: can't set "𩸽": no helper has U+29E3D
+1:3: can't set "𩸽": no helper has U+29E3D
+2:2: ruby needs a 》 on the same line, before any other notation
+missing "𩸽" U+29E3D: 2, on line 1
+names: line 3
+END
