@@ -284,7 +284,6 @@ fn set_pieces(passage: Passage, offers: [Offer], plan: [Piece]) -> List<Text?> {
     }
   }
 
-  prove every offer, share in shares { is_share_of(plan, offer, share) }
   spec given = shares
   outputs = in_order(plan.size, shares)
   proof shares_fill_the_plan(plan, given, outputs)

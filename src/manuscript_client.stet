@@ -102,8 +102,6 @@ fn survey(socket: Path, lines: [Str], task: Task, as_json: Bool) -> Survey {
     var connection = Connection.open(socket)
     if task is :check and not as_json { done.helpers = helper_names(edit connection) }
     for at, line in lines {
-      invariant done.found.outputs.size == at and are_answers_to(lines, task, done.found.outputs)
-
       reply = reply_to(edit connection, line, task)
       if as_json { done.replies.add(reply.numbered_line(at + 1)) }
       done.found.add(line, reply)

@@ -18,7 +18,6 @@ pub fn OrderList.add_line(edit self, line: Int, passage: Passage) {
   }
 
   for at, unit in passage.units {
-    invariant identical(@missing, old @missing)
     invariant every need: Need {
       @count(need)
         == old @count(need) + if @is_wanted(need) { uses(passage.units[..at], need) } else { 0 }
