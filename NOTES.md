@@ -1,8 +1,8 @@
 # Notes
 
 ## Open questions
-- **Should a helper that's only starting cost the order list?** Here it does, since the ticket says "unavailable for any line", and `set` calls it unavailable for a line that another helper takes whole. So a `check` just after the daemon starts may have to be run again. The alternative is to overlook such a line, which can't be missing anything.
-- **May a `check` request be two bytes over 1 MiB?** Here it may, since "check" is two bytes longer than "set". Otherwise a line that only just fits would be set, but be too long to check. The alternative is one limit for both, with such a line refused by `set --manuscript` too, though it can be set alone.
+- **Is an accent that's written separately a character of its own in a proof?** Here it is, as it is in the order list. So if only U+0301 is missing, `e` with that accent is printed as `e〓`, and an emoji of several parts gets a mark for each that's missing. The alternative is one mark for a letter with all its accents, which would hide characters that we own.
+- **May a mark take a missing feature away with its character?** Here it may, since helpers are chosen for the line with its marks. If nobody has `é` or `sideways`, then `é` and `aé` have the proofs `〓` and `a〓`, which need no feature, but `café` has none. The alternative is no proof for any line that lacked a feature as it was written.
 
 ## Rules that always hold
 1. A character is never separated from its variant marker or its ruby.
@@ -11,9 +11,11 @@
 4. A passage stays whole whenever one helper can handle it.
 5. A divided passage changes helper as few times as it can.
 6. A restarted helper is given nothing until it has announced its coverage again, and nothing that was planned for its old coverage.
-7. Each line of a manuscript is set just as it would be alone, and a manuscript's output never has a line lost, repeated, moved or incomplete.
+7. Each line of a manuscript, with its marks if it's a proof, is set just as it would be alone, and a manuscript's output never has a line lost, repeated, moved or incomplete.
 8. With the same helpers, and none failing, a check finds exactly the pieces and problems that setting would, and no helper is sent anything.
 9. An order list has just the characters and variants that the readable lines use and no helper has, with true counts.
+10. A proof has a mark for each missing character, and differs from the manuscript in nothing else. A line gets no marks if a helper was unavailable for it.
+11. A manuscript with no problem has a proof that's identical to its ordinary output.
 
 ## Other rules
 - Ruby is marked only as Aozora Bunko marks it, by `漢字《かんじ》` and `｜base《reading》`. Any other markup, such as HTML, Aozora's `［＃…］` notes or Unicode's annotation characters U+FFF9 to U+FFFB, is ordinary text, and may be divided.
@@ -37,9 +39,13 @@
 - Large passages take turns at memory, by the most that each could need. One is refused as `busy` if it waits for 30 to 60 s, or has to wait when its client has closed its sending side. One that needs more than the daemon's whole limit has its connection closed with no reply.
 - A connection that's silent for a minute between requests is closed. The socket's file stays after the daemon ends, and the next one takes it over.
 - Only a line feed ends a manuscript's line, and a carriage return before it stays in the passage. The byte order mark that's skipped takes no column, and any other is a character.
-- A line is too long if its `set` request would be over 1 MiB, once it's written as JSON.
+- A line is too long if its `set` request would be over 1 MiB, once it's written as JSON. A `check` request may be two bytes over, since "check" is that much longer than "set".
 - A manuscript is read to its end before any line is sent, so one that isn't UTF-8 gives no helper any work. An empty one needs no daemon.
 - When `busy`, `gave_up` or a lost daemon ends a manuscript, the problems or the replies up to there are still printed, but not where to proofread. `--json` changes nothing on standard error.
 - A helper that was unavailable for several lines is named with its first reason.
+- A helper that's only starting costs the order list, even for a line that another helper takes whole. So a `check` just after the daemon starts may have to be run again.
 - The first helper, whose lines aren't listed for proofreading, is the first that the operator named, even if it's down or sets nothing.
 - If a helper restarts with other fonts during a check, the order list has whatever was missing for any line, and still counts it on every line.
+- In a proof, a missing variant is one mark, even if a helper has its bare character. Ruby gets marks too, and stays on the whole of its base. Notation is never marked, but a plain ｜, 《 or 》 is.
+- A proof's lines are all tried as they were written before any is sent with its marks. What's missing, and who was unavailable for a line, go by that first try, and so does standard error. If the second try fails, the line is only listed after `no proof`, unless it ends the manuscript with 3.
+- A line that its marks would make too long has no proof.
