@@ -101,6 +101,24 @@ pub fn parse(text: Str) -> Passage {
   Passage { text, units }
 }
 
+// Writes what `Passage.spans` returns in the notation, with no ｜ that isn't needed.
+pub fn write(spans: [Span]) -> Text {
+  var text = "", follows_kanji = false
+  for span in spans {
+    clusters = characters.clusters(span.text)
+    if span.ruby is some(ruby) {
+      if follows_kanji or not clusters.all(begins_with_kanji) { text.add("｜") }
+      text.add("{span.text}《{ruby}》")
+    } else {
+      text.add(span.text.replace("｜", "｜｜").replace("《", "｜《"))
+    }
+
+    follows_kanji = span.ruby is none and clusters.last() is some(last) and begins_with_kanji(last)
+  }
+
+  text
+}
+
 fn is_notation(c: Char) -> Bool {
   claim result == is_sign(Int(c))
 
@@ -177,7 +195,9 @@ fn pop_kanji(edit units: List<Unit>) -> Unit? {
   Unit { start, span: Span { text: kanji.map(unit => unit.span.text).join("") } }
 }
 
-fn Span.is_bare_kanji(self) -> Bool { @ruby is none and characters.is_kanji(first_char(@text)) }
+fn Span.is_bare_kanji(self) -> Bool { @ruby is none and begins_with_kanji(@text) }
+
+fn begins_with_kanji(text: Str) -> Bool { characters.is_kanji(first_char(text)) }
 
 // `next` counts the clusters that have been read, and `at` their bytes.
 type Reader { clusters: List<Str>, next: Size = 0, at: Size = 0 }

@@ -127,3 +127,26 @@ test "every short passage is read, or refused, as the model says" {
     expect (text, found) == (text, model_spans(text))
   }
 }
+
+fn joined_spans(text: Str) -> List<Span> {
+  passage = parse(text)
+  passage.spans(0, passage.units.size)
+}
+
+test "spans are written with a bar just where one is needed" {
+  same = each(
+    "葛\u{E0100}城《かつらぎ》市",
+    "山《やま》田《だ》",
+    "新｜山《やま》",
+    "｜〓田《よしだ》",
+    "｜｜｜《》",
+  )
+  expect write(joined_spans(same)) == same
+  expect write(joined_spans("｜山《やま》の｜川《かわ》")) == "山《やま》の川《かわ》"
+}
+
+test "what's written is read back the same, and is no longer" (samples: List<Sample>) {
+  text = samples.map(sample => sample.marked).join("").replace("/", "")
+  written = write(joined_spans(text))
+  expect joined_spans(written) == joined_spans(text) and written.size <= text.size
+}
