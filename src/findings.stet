@@ -68,6 +68,17 @@ fn Findings.add_refusal(edit self, line: Str, refusal: Refusal) {
   @outputs.push(none)
 }
 
+pub fn Findings.replace_output(edit self, at: Size, take output: Text?) { @outputs[at] = output }
+
+pub fn Findings.lines_without_output(self) -> LineList {
+  var lines = LineList.new()
+  for at, output in @outputs {
+    if output is none { lines.add(at + 1) }
+  }
+
+  lines
+}
+
 // Returns the lines' outputs, joined, if every line has one.
 pub fn Findings.joined_output(self) -> Text? {
   claim (result is not none) == every output in @outputs { output is not none }

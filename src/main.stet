@@ -38,6 +38,7 @@ data SetOptions {
   socket: cli.File,  // where the daemon listens
   json: Bool,        // print the daemon's whole reply
   manuscript: Bool,  // set each line as a passage of its own
+  proof: Bool,       // print 〓 for each character of the manuscript that no helper has
 }
 
 type Names = List<Text> where are_names(it), "name one or more helpers, each once"
@@ -66,6 +67,10 @@ fn run_command_line(command: Command) -> u8 {
       options = supervisor.Options { program: run, timeout }
       if daemon.serve(socket.path(), names, options) { 0 } else { 1 }
     }
+    :set(ask) if ask.proof and (ask.json or not ask.manuscript) => {
+      cli.report(cli.invalid("whocanset", "--proof needs --manuscript, and can't have --json"))
+    }
+    :set(ask) if ask.proof => manuscript_client.set_proof(ask.socket.path())
     :set(ask) if ask.manuscript => manuscript_client.set(ask.socket.path(), ask.json)
     :set(ask) => client.set(ask.socket.path(), ask.json)
     :check(ask) => manuscript_client.check(ask.socket.path(), ask.json)

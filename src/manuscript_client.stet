@@ -9,6 +9,7 @@ import ./client { Connection }
 import ./client_protocol { Order, Refusal, Reply, Request }
 import ./findings { Findings }
 import ./manuscript
+import ./marks
 
 // Has each line of standard input set, and returns the exit code.
 pub fn set(socket: Path, as_json: Bool) -> u8 {
@@ -43,13 +44,40 @@ pub fn set(socket: Path, as_json: Bool) -> u8 {
   0
 }
 
+// As `set`, but with a mark for each character that no helper has.
+pub fn set_proof(socket: Path) -> u8 {
+  input = io.read_stdin()
+  lines = manuscript.lines(input) catch e { return give_up(e.line, "the manuscript isn't UTF-8") }
+  first = survey(socket, lines, :set, as_json: false, with_marks: true)
+
+  client.warn_of_unavailable(first.found.unavailable)
+  for problem in first.found.problems { io.print_error(problem.describe()) }
+  if first.stopped is some(reason) { return give_up(first.found.next_line(), reason) }
+
+  // The marked lines go last, so that nothing they do to a helper can change what was reported.
+  second = survey(socket, first.marked.map(line => line.text[..]), :set, as_json: false)
+  if second.stopped is some(reason) {
+    return give_up(first.marked[second.found.outputs.size].at + 1, reason)
+  }
+
+  var found = first.found
+  for i, line in first.marked { found.replace_output(line.at, second.found.outputs[i]) }
+  output = found.joined_output() else {
+    io.print_error("no proof: {found.lines_without_output().describe()}")
+    return client.incomplete
+  }
+
+  io.write_stdout(output)
+  0
+}
+
 // Reports what setting standard input would run into, and returns the exit code.
 pub fn check(socket: Path, as_json: Bool) -> u8 {
   claim before Connection.ask(_, request) { request is not :set(_) }
 
   input = io.read_stdin()
   lines = manuscript.lines(input) catch e { return give_up(e.line, "the manuscript isn't UTF-8") }
-  Survey { found, replies, helpers, stopped } = survey(socket, lines, :check, as_json)
+  Survey { found, replies, helpers, stopped, .. } = survey(socket, lines, :check, as_json)
 
   client.warn_of_unavailable(found.unavailable)
   if as_json {
@@ -85,12 +113,22 @@ type Task = set | check
 
 data Survey {
   found: Findings,
-  replies: Text = "",        // for --json
-  helpers: List<Text> = [],  // in the operator's order, for where to proofread
-  stopped: Text? = none,     // why the next line wasn't answered, unless every line was
+  replies: Text = "",             // for --json
+  helpers: List<Text> = [],       // in the operator's order, for where to proofread
+  marked: List<MarkedLine> = [],  // for --proof
+  stopped: Text? = none,          // why the next line wasn't answered, unless every line was
 }
 
-fn survey(socket: Path, lines: [Str], task: Task, as_json: Bool) -> Survey {
+// A line with its marks, and its position among the lines.
+data MarkedLine { at: Size, text: Text }
+
+fn survey(
+  socket: Path,
+  lines: [Str],
+  task: Task,
+  as_json: Bool,
+  with_marks: Bool = false,
+) -> Survey {
   claim if result.stopped is none {
     result.found.outputs.size == lines.size and are_answers_to(lines, task, result.found.outputs)
   }
@@ -105,6 +143,9 @@ fn survey(socket: Path, lines: [Str], task: Task, as_json: Bool) -> Survey {
       reply = reply_to(edit connection, line, task)
       if as_json { done.replies.add(reply.numbered_line(at + 1)) }
       done.found.add(line, reply)
+      if with_marks and marks.for_line(line, reply) is some(text) {
+        done.marked.push(MarkedLine { at, text })
+      }
     }
   } catch e {
     done.stopped = if e is Refusal(refusal) { refusal.message } else { "{e}" }

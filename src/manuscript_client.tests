@@ -12,6 +12,10 @@ fn run_set(input: [u8]) -> CommandResult {
 
 fn run_check(input: [u8]) -> CommandResult { run_command("check --socket set.sock", input: input) }
 
+const proof_command = "set --manuscript --proof --socket set.sock"
+
+fn run_proof(input: [u8]) -> CommandResult { run_command(proof_command, input: input) }
+
 const draft = "葛\u{E0101}の𩸽と𩸽\n山《やま\n\n𠮷田と𩸽《ほっけ》"
 const problems_in_draft = """
   1:1: can't set "葛\u{E0101}": no helper has U+845B U+E0101
@@ -74,7 +78,7 @@ test "a line that's tried again after a crash is neither lost nor repeated" {
 
 test "a manuscript that isn't UTF-8 is refused before any of it is set" {
   with_daemon("body names", daemon => {
-    command = each("set --manuscript", "check")
+    command = each("set --manuscript", "set --manuscript --proof", "check")
     expect run_command("{command} --socket set.sock", input: concat(["山\n", [0xFF], "\n川\n"]))
       == CommandResult { exit_code: 3, stderr: "whocanset: line 2: the manuscript isn't UTF-8\n" }
     expect not daemon.stderr().contains("were sent")
@@ -263,5 +267,131 @@ test "--json ends with the reply that ended the manuscript" {
     expect command.wait_for_exit(60s) == 3
     [_, last] = command.stdout().lines() else panic("two lines were answered")
     expect last.starts_with(`{"type":"error","line":2,"code":"gave_up",`)
+  })
+}
+
+fn lacks_hokke(place: Str) -> Text { "{place}: can't set \"𩸽\": no helper has U+29E3D\n" }
+
+test "a proof has a mark for each missing character, and the problems that setting has" {
+  (text, stdout, stderr) = each(
+    ("𩸽を焼く\nありがとう\n", "[body 〓を焼く\n][body ありがとう\n]", lacks_hokke("1:1")),
+    (
+      "𠮷田と𩸽𠀋\n",
+      "[names 𠮷田と][body 〓〓\n]",
+      "1:4: can't set \"𩸽𠀋\": no helper has U+29E3D, U+2000B\n",
+    ),
+    ("〓と𩸽", "[body 〓と〓]", lacks_hokke("1:3")),
+    (
+      "山\n干𩸽《ほっけ》と𩸽",
+      "[body 山\n][body (干〓:ほっけ)と〓]",
+      "2:1: can't set \"干𩸽《ほっけ》\": no helper has U+29E3D\n" + lacks_hokke("2:9"),
+    ),
+  )
+  with_daemon("body names", _ => {
+    expect run_proof(text) == CommandResult { stdout, stderr }
+    expect run_set(text) == CommandResult { exit_code: 1, stderr }
+  })
+}
+
+test "a manuscript with no problem has its ordinary output as its proof" {
+  with_daemon("body names", _ => {
+    text = each("𠮷田《よしだ》さん\nありがとう\n", "", "\u{FEFF}〓")
+    expect run_proof(text) == CommandResult { stdout: run_set(text).stdout }
+  })
+}
+
+test "marks cure nothing else, and the lines that still can't be set are listed" {
+  with_daemon("body names", _ => {
+    expect run_proof("𩸽\n山《やま\n𠮷《ヨシ》\n") == CommandResult {
+      exit_code: 1,
+      stderr: """
+        1:1: can't set "𩸽": no helper has U+29E3D
+        2:2: ruby needs a 》 on the same line, before any other notation
+        3:1: can't set "𠮷《ヨシ》": body lacks U+20BB7; names lacks U+30E8, U+30B7
+        no proof: lines 2, 3
+
+        """,
+    }
+
+    text = "𩸽\n" + each("𩸽abc", "café", "𠮷𩸽《よし》", "𩸽《》")
+    expect run_proof(text)
+      == CommandResult { exit_code: 1, stderr: run_set(text).stderr + "no proof: line 2\n" }
+  })
+}
+
+test "a helper has to have the mark" {
+  with_daemon("names", _ => {
+    expect run_proof("あ\nあ𩸽\n")
+      == CommandResult { exit_code: 1, stderr: lacks_hokke("2:2") + "no proof: line 2\n" }
+  })
+}
+
+test "a line gets no marks if a helper was unavailable for it" {
+  with_daemon("body names", [("names.habit", "exits")], daemon => {
+    expect run_proof("山\n𠮷田\n") == CommandResult {
+      exit_code: 1,
+      stderr: """
+        names was unavailable: ended
+        2:1: can't set "𠮷": no helper has U+20BB7
+        no proof: line 2
+
+        """,
+    }
+
+    expect not daemon.stderr().contains("〓")
+  })
+}
+
+test "a line gets its marks if the helper was only unavailable for another" {
+  with_daemon("body names", [("names.habit", "loads slowly")], _ => {
+    expect run_proof("山\n𩸽") == CommandResult {
+      stdout: "[body 山\n][body 〓]",
+      stderr: "names was unavailable: starting\n" + lacks_hokke("2:1"),
+    }
+  })
+}
+
+test "a helper that fails on a mark adds nothing to the problems" {
+  habit = each("refuses", "crashes", "substitutes")
+  with_daemon("body", [("body.habit", habit)], _ => {
+    expect run_proof("𩸽\n山")
+      == CommandResult { exit_code: 1, stderr: lacks_hokke("1:1") + "no proof: line 1\n" }
+  })
+}
+
+test "another helper may take over a marked line" {
+  with_daemon("body spare", [("body.habit", "refuses"), ("spare.fonts", "body")], _ => {
+    expect run_proof("𩸽\n山")
+      == CommandResult { stdout: "[spare 〓\n][body 山]", stderr: lacks_hokke("1:1") }
+  })
+}
+
+test "a daemon that gives up or is lost ends a proof at that line, with or without its marks" {
+  (signal, reason) = each(
+    (unix.SignalKind.term, "the daemon ran out of time for this passage"),
+    (unix.SignalKind.kill, "the daemon didn't reply"),
+  )
+  (text, line) = each(("山\n𩸽\n毒\n川", 3), ("山\n𩸽\n川", 2))
+  with_daemon("body", [("body.habit", "hangs")], daemon => {
+    command = start_command(proof_command, piped_input: text.bytes)
+    wait(5s)
+    daemon.signal(signal)
+    expect command.wait_for_exit(60s) == 3 and command.stdout() == ""
+    expect command.stderr() == lacks_hokke("2:1") + "whocanset: line {line}: {reason}\n"
+  })
+}
+
+test "proofs that are set at once each get their own lines" {
+  with_daemon("body names", _ => {
+    results = simulate(only: [], () => tasks.map_index(3, i => run_proof("𩸽{i}\n{i}")))
+    for i, result in results { expect result.stdout == "[body 〓{i}\n][body {i}]" }
+  })
+}
+
+test "--proof needs --manuscript, and can't have --json" {
+  with_daemon("body", _ => {
+    command = each("set --proof", "set --manuscript --proof --json", "check --proof")
+    result = run_command("{command} --socket set.sock", input: "山")
+    expect result.exit_code == 2 and result.stdout == ""
   })
 }

@@ -45,8 +45,8 @@ fn answer_requests(name: Str, habit: Str, fonts: Str) {
     io.print_error("{fonts} fonts were sent {spans.map(drawn).join("")}")
     var reply = helper_protocol.Reply { id, spans, output: "[{name} {spans.map(drawn).join("")}]" }
 
-    // Only a piece that has 毒 in it brings out these habits.
-    if spans.any(span => span.text.contains("毒")) {
+    // Only a piece that has 毒 or a proof's mark in it brings out these habits.
+    if spans.any(span => span.text.contains("毒") or span.text.contains("〓")) {
       match habit {
         "crashes" => fail NoAnswer {}
         "babbles" => io.write_stdout("Segmentation fault\n")
