@@ -1,10 +1,10 @@
 #!/usr/bin/env python3
 """Manuscripts with the sample helpers: random ones against a model, and then the largest."""
-import collections, json, os, random, socket, subprocess, threading
+import collections, json, os, random, re, socket, subprocess, threading
 from harness import MAX_REQUEST, PROGRAM, ask, daemon, encode
 
 SAMPLE_HELPER = os.path.join(os.path.dirname(os.path.abspath(__file__)), "../demo/helper")
-SET, CHECK = ["set", "--manuscript"], ["check"]
+SET, CHECK, PROOF = ["set", "--manuscript"], ["check"], ["set", "--manuscript", "--proof"]
 TOO_LONG = "a request can have at most 1048576 bytes"
 
 # Each word, with its characters and variants that neither sample helper has.
@@ -42,6 +42,30 @@ def problems_in(reply):
         yield place["at"], f"can't set {quote(place['text'])}: {why}"
 
 
+def with_marks(line):
+    """A readable line with its marks, and with a bar before every base."""
+    def mark(text):
+        return re.sub("葛\U000e0101|𩸽\U000e0100|[𩸽𠀋é]", "〓", text)
+
+    ruby = "(?:｜([^｜《》]+)|([山𠮷葛𩸽𠀋\U000e0100\U000e0101]+))《([^》]+)》"
+    barred = re.sub(f"｜[｜《]|{ruby}", lambda m: f"｜{m[1] or m[2]}《{m[3]}》" if m[3] else m[0], line)
+    return mark(barred)
+
+
+def compare_proof(lines, replies, problems):
+    """A proof has to agree with each line being set alone, once the model has marked it."""
+    outputs = [
+        reply["type"] == "set" and ask({"op": "set", "text": with_marks(line)}).get("output")
+        for line, reply in zip(lines, replies)
+    ]
+    unset = [number for number, output in enumerate(outputs, 1) if not output]
+    if unset:
+        expected = 1, "", problems + f"no proof: {listed(unset)}\n"
+    else:
+        expected = 0, "".join(outputs), problems
+    assert run(PROOF, "".join(lines)) == expected, lines
+
+
 def compare(lines):
     """Both commands have to agree with each line being set alone."""
     problems, output, uses, proofread, replies = "", "", collections.defaultdict(list), [], []
@@ -68,6 +92,7 @@ def compare(lines):
     assert run(CHECK, text) == (code, report, ""), text
     assert run(SET, text) == (code, "" if problems else output, problems), text
     assert list(map(json.loads, run(SET + ["--json"], text)[1].splitlines())) == replies, text
+    compare_proof(["".join(words) for words in lines], replies, problems)
 
 
 with daemon("body", "names", helper=SAMPLE_HELPER):
@@ -84,11 +109,26 @@ with daemon("body", "names", helper=SAMPLE_HELPER):
         lines = [rng.choices(words, k=rng.randrange(7)) + ["\n"] for _ in range(rng.randrange(12))]
         compare(lines + [[rng.choice(words)]] * rng.randrange(2))
 
+    assert run(PROOF, "𩸽を焼く\nありがとう\n") == (
+        0,
+        '<span class="body">〓を焼く\n</span><span class="body">ありがとう\n</span>',
+        '1:1: can\'t set "𩸽": no helper has U+29E3D\n',
+    )
+
+    # These have no bad notation, and ruby that finds its own base, so most have a proof.
+    words = ["山", "あ", "葛", "｜｜", "｜《", "》", "é", "𩸽", "葛\U000e0101", "𩸽\U000e0100"]
+    words += ["山《や𠀋》", "𩸽《ほっけ》", "｜葛《くず》", "｜あ𩸽《é》", "。𠮷。"]
+    for _ in range(100):
+        lines = ["".join(rng.choices(words, k=rng.randrange(9))) + "\n" for _ in range(5)]
+        replies = [ask({"op": "set", "text": line}) for line in lines]
+        compare_proof(lines, replies, run(SET, "".join(lines))[2])
+
     # Lines carry on after one that's too long, whose characters aren't counted.
     text = "山\n" + "あ" * 400_000 + "𠀋\n𩸽"
     problems = f'2:1: {TOO_LONG}\n3:1: can\'t set "𩸽": no helper has U+29E3D\n'
     assert run(CHECK, text) == (1, problems + 'missing "𩸽" U+29E3D: 1, on line 3\n', "")
     assert run(SET, text) == (1, "", problems)
+    assert run(PROOF, text) == (1, "", problems + "no proof: line 2\n")
     assert json.loads(run(CHECK + ["--json"], text)[1].splitlines()[1]) == {
         "type": "error", "code": "too_long", "message": TOO_LONG, "line": 2
     }
@@ -101,6 +141,17 @@ with daemon("body", "names", helper=SAMPLE_HELPER):
     assert run(CHECK, longest + " \n") == (1, f"1:1: {TOO_LONG}\n", "")
     assert run(SET, longest + " \n") == (1, "", f"1:1: {TOO_LONG}\n")
 
+    # A mark is a byte shorter than 𩸽, and a byte longer than é. Other ruby costs nothing more.
+    rubies = "山《やま》" * 1000
+    rest = rubies + " " * (MAX_REQUEST - len(encode({"op": "set", "text": "𩸽の" + rubies})))
+    html = rest.replace("山《やま》", "<ruby>山<rt>やま</rt></ruby>")
+    assert run(PROOF, "𩸽の" + rest)[:2] == (0, f'<span class="body">〓の{html}</span>')
+    assert run(PROOF, "𩸽の" + rest + " ") == (1, "", f"1:1: {TOO_LONG}\nno proof: line 1\n")
+    assert run(PROOF, "éの" + rest + "  ") == (
+        1, "", '1:1: can\'t set "é": no helper has U+00E9\nno proof: line 1\n'
+    )
+
+    assert run(PROOF, "𩸽あ" * 149_000)[:2] == (0, f'<span class="body">{"〓あ" * 149_000}</span>')
     assert run(CHECK, "𩸽あ" * 149_000)[1].endswith(
         '1:297999: can\'t set "𩸽": no helper has U+29E3D\nmissing "𩸽" U+29E3D: 149000, on line 1\n'
     )
@@ -130,6 +181,7 @@ with socket.socket(socket.AF_UNIX) as listener:
     listener.listen()
     problem = '1:1: can\'t set "𩸽": no helper has U+29E3D\n'
     message = "whocanset: line 2: the daemon is too busy\n"
-    for command, expected in (CHECK, (3, problem, message)), (SET, (3, "", problem + message)):
+    stopped = 3, "", problem + message
+    for command, expected in (CHECK, (3, problem, message)), (SET, stopped), (PROOF, stopped):
         threading.Thread(target=be_busy_at_line_2, args=[listener], daemon=True).start()
         assert run(command, "𩸽\n山\n川\n", at="busy.sock") == expected
