@@ -71,6 +71,10 @@ fn Findings.add_refusal(edit self, line: Str, refusal: Refusal) {
 pub fn Findings.replace_output(edit self, at: Size, take output: Text?) { @outputs[at] = output }
 
 pub fn Findings.lines_without_output(self) -> LineList {
+  claim every number: Int {
+    result.numbers.has(number) == (1 <= number <= @outputs.size and @outputs[number - 1] is none)
+  }
+
   var lines = LineList.new()
   for at, output in @outputs {
     if output is none { lines.add(at + 1) }

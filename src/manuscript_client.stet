@@ -46,6 +46,26 @@ pub fn set(socket: Path, as_json: Bool) -> u8 {
 
 // As `set`, but with a mark for each character that no helper has.
 pub fn set_proof(socket: Path) -> u8 {
+  // What's printed has the output for each line or its marked form, in order, and nothing else.
+  claim before io.write_stdout(printed) {
+    last manuscript.lines returned lines
+      and last with_outputs(_, marked, _) returned found
+      and (every line in marked {
+        line.at < lines.size and was_marked(lines[line.at], line.text)
+      })
+      and found.outputs.size == lines.size
+      and (every at, output in found.outputs {
+        output is some(text)
+          and (was_answered(lines[at], :set, text) or was_set_with_marks(marked, at, text))
+      })
+      and printed == found.outputs.flat_map(output => (output else "").bytes)
+  }
+
+  // It's printed once if the command succeeds, and otherwise not at all.
+  claim if succeeds {
+    io.write_stdout.calls.size == if result == 0 { 1 } else { 0 }
+  }
+
   input = io.read_stdin()
   lines = manuscript.lines(input) catch e { return give_up(e.line, "the manuscript isn't UTF-8") }
   first = survey(socket, lines, :set, as_json: false, with_marks: true)
@@ -60,8 +80,11 @@ pub fn set_proof(socket: Path) -> u8 {
     return give_up(first.marked[second.found.outputs.size].at + 1, reason)
   }
 
-  var found = first.found
-  for i, line in first.marked { found.replace_output(line.at, second.found.outputs[i]) }
+  prove every i, line in first.marked {
+    if second.found.outputs[i] is some(text) { was_answered(line.text, :set, text) }
+  }
+
+  found = with_outputs(first.found, first.marked, second.found.outputs)
   output = found.joined_output() else {
     io.print_error("no proof: {found.lines_without_output().describe()}")
     return client.incomplete
@@ -69,6 +92,17 @@ pub fn set_proof(socket: Path) -> u8 {
 
   io.write_stdout(output)
   0
+}
+
+// Gives each marked line the output for its marked form.
+fn with_outputs(take found: Findings, marked: [MarkedLine], outputs: [Text?]) -> Findings {
+  claim result.outputs.size == found.outputs.size and every at, output in result.outputs {
+    output == found.outputs[at] or any i, line in marked { line.at == at and output == outputs[i] }
+  }
+
+  var filled = found
+  for i, line in marked { filled.replace_output(line.at, outputs[i]) }
+  filled
 }
 
 // Reports what setting standard input would run into, and returns the exit code.
@@ -133,6 +167,10 @@ fn survey(
     result.found.outputs.size == lines.size and are_answers_to(lines, task, result.found.outputs)
   }
 
+  claim every line in result.marked {
+    line.at < lines.size and was_marked(lines[line.at], line.text)
+  }
+
   var done = Survey { found: Findings.new() }
   if lines.is_empty() { return done }
 
@@ -168,6 +206,8 @@ fn reply_to(edit connection: Connection, line: Str, task: Task) -> Reply {
     was_answered(line, task, output)
   }
 
+  claim if succeeds and result is :set(_) { was_asked(line, result) }
+
   order = Order { text: line }
   if json.encode(Request.set(order)).size > client_protocol.max_request_bytes {
     return client_protocol.too_long()
@@ -189,5 +229,22 @@ spec fn was_answered(line: Str, task: Task, output: Text) -> Bool {
       and (request is :set(_)) == (task is :set)
       and order.text == line
       and findings.output_of(reply) == output
+  }
+}
+
+spec fn was_set_with_marks(marked: [MarkedLine], at: Int, output: Text) -> Bool {
+  any line in marked { line.at == at and was_answered(line.text, :set, output) }
+}
+
+// Whether a line's marks came from the reply to that very line.
+spec fn was_marked(line: Str, marked: Text) -> Bool {
+  any reply: Reply {
+    was_asked(line, reply) and marks.for_line(line, reply) == marked
+  }
+}
+
+spec fn was_asked(line: Str, reply: Reply) -> Bool {
+  any Connection.ask(_, request) returned given {
+    request is :set(order) | :check(order) and order.text == line and identical(given, reply)
   }
 }
