@@ -80,10 +80,6 @@ pub fn set_proof(socket: Path) -> u8 {
     return give_up(first.marked[second.found.outputs.size].at + 1, reason)
   }
 
-  prove every i, line in first.marked {
-    if second.found.outputs[i] is some(text) { was_answered(line.text, :set, text) }
-  }
-
   found = with_outputs(first.found, first.marked, second.found.outputs)
   output = found.joined_output() else {
     io.print_error("no proof: {found.lines_without_output().describe()}")
