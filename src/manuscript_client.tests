@@ -319,6 +319,10 @@ test "marks cure nothing else, and the lines that still can't be set are listed"
   })
 }
 
+test "a line's features are those that it needs with its marks" {
+  with_daemon("body", _ => { expect run_proof("é\naé").stdout == "[body 〓\n][body a〓]" })
+}
+
 test "a helper has to have the mark" {
   with_daemon("names", _ => {
     expect run_proof("あ\nあ𩸽\n")
