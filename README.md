@@ -55,6 +55,18 @@ These are never divided: a character with its variant marker and accents, a word
 
 Both name each unavailable helper once on standard error, and exit with 1 if there's a problem. A manuscript that isn't UTF-8, `busy`, `gave_up` or a lost daemon ends them with 3 and a message that names the line, and with no joined output or order list. With `--json`, standard output instead has one reply for each line, with `"line":N` added.
 
+### A proof, while characters are on order
+
+With `--proof`, `set --manuscript` prints one 〓 (U+3013) for each character or variant that no helper has, in text and in ruby, and all the rest as it was written.
+
+    $ printf '𩸽《ほっけ》を焼く' | tmp/main set --manuscript --proof --socket tmp/set.sock
+    1:1: can't set "𩸽《ほっけ》": no helper has U+29E3D
+    <span class="body"><ruby>〓<rt>ほっけ</rt></ruby>を焼く</span>
+
+Standard error has the same problems and unavailable helpers as without `--proof`. If every line can be set with its marks, it prints the joined output and exits with 0. A helper has to have the mark, and helpers are chosen as usual for the line with its marks.
+
+Marks don't cure bad notation, a line that's too long, a feature that the marked line needs, or characters that the helpers only have between them. A line gets no marks if a helper was unavailable for it. If any line still can't be set, nothing is printed, standard error ends with a line such as `no proof: lines 2, 3`, and it exits with 1. `--proof` needs `--manuscript`, and can't have `--json`.
+
 ## Writing a client
 
 Send one line of JSON, of up to 1 MiB, for each request, and read one line in reply. The requests are `{"op":"status"}`, `{"op":"set","text":"𩸽だ"}` and `check`, below. With only `body` running, the reply to that `set` is:
@@ -106,9 +118,11 @@ A helper that ends, writes anything else or takes longer than `--timeout` (30s) 
 | **Helpers' replies.** One is accepted just when it has the right id, an output, no error, and the very text and ruby of its job. | Reading the reply's JSON. The daemon can't see into the output, so it trusts the helper to have drawn what it says. No test covers that. |
 | **Restarts.** A helper is withdrawn before it's started again. Each process is only offered once it has announced, with that coverage and with no jobs waiting, and only takes the jobs for that announcement. | Noticing that a process has ended, hung or written without being asked. |
 | **Checks.** A `check` request gives no helper a job, and its reply has no output. For the same available helpers, it has the same pieces, helpers and unsupported places as `set`'s. The `check` command never sends a `set`. | That `missing` and `lacks` are the same too, and turning a place into a line, a column and words. |
-| **A manuscript's output.** Its lines rejoin to it, and are cut just after each line feed. Without `--json`, `set --manuscript` prints only if every line has output. It then prints, once and in order, the output of a `set` request for each line alone. | That a manuscript with no problem is printed at all, and `--json`. |
+| **A manuscript's output.** Its lines rejoin to it, and are cut just after each line feed. Without `--json` or `--proof`, `set --manuscript` prints only if every line has output. It then prints, once and in order, the output of a `set` request for each line alone. | That a manuscript with no problem is printed at all, and `--json`. |
+| **Marks.** Marking a line's text and ruby puts one 〓 for each character or variant that the line's own reply calls missing, and changes nothing else. A variant is kept whole or is one mark. A line gets no marks if it had no problem, or if a helper was unavailable for it. | That the marked line's notation is read as just that text and ruby is checked on every line. That a line which should get marks does get them is only tested. |
+| **A proof's output.** It's printed only if every line has output. It then has, once and in order, the output of a `set` request for each line alone, as it was written or with its marks. So with no problem, it has only the lines as they were written. | That a proof is printed at all, and what goes to standard error. |
 | **Counts.** Adding a line to the order list counts each use of a missing character or variant once, in text and ruby, and nothing else. | Which lines are added, gathering what's missing from the replies, the lists of lines, and sorting and printing the entries. |
 
 The roster, a passage's task and a helper's task are each proved on their own. That they work together is only tested, and so is everything else, including sockets, signals and the rest of the commands.
 
-The tests in src/ run the daemon on a simulated machine, with helpers that misbehave, and compare the reading of ruby with a model on thousands of short passages. Those in test/ use real processes, signals and a memory limit, and compare the replies for random passages with a model that tries every route. They also compare both commands, on random manuscripts, with setting each line alone.
+The tests in src/ run the daemon on a simulated machine, with helpers that misbehave, and compare the reading of ruby with a model on thousands of short passages. Those in test/ use real processes, signals and a memory limit, and compare the replies for random passages with a model that tries every route. They also compare both commands, on random manuscripts, with setting each line alone, and proofs with a model that puts in the marks.
