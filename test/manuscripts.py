@@ -95,6 +95,10 @@ def compare(lines):
     compare_proof(["".join(words) for words in lines], replies, problems)
 
 
+# The client, the daemon and a helper take turns, and waking each on another core can take ten
+# times as long as the work.
+os.sched_setaffinity(0, [max(os.sched_getaffinity(0))])
+
 with daemon("body", "names", helper=SAMPLE_HELPER):
     assert run(SET, "𠮷田《よしだ》さん\nありがとう\n") == (
         0,
