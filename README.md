@@ -106,23 +106,25 @@ A helper that ends, writes anything else or takes longer than `--timeout` (30s) 
 | Proved | Where the proof stops, and tests take over |
 |-|-|
 | **Rejoining.** The pieces of a reply rejoin to exactly the passage. | Reading the request's JSON, and writing the reply's. |
-| **Markers and ruby.** A passage that's accepted is never cut before a variant marker, inside ruby, between ruby and its base, or inside a base that a ｜ marks. Other ruby leaves no bare kanji just before its base. | Lone markers and doubtful notation are ruled out by checks on every passage. That nothing else is refused is only tested. So is which characters are kanji, that such a base has only kanji, and keeping accents, Western words and dashes together. |
-| **What's sent.** The job for a piece has just that piece's characters, in order and with the notation taken off, and each ruby on its own base. | Writing the job to the helper. |
-| **No look-alikes.** A piece only goes to a helper whose coverage has every character of its text and its ruby, apart from line feeds, carriage returns and tabs. Where a marker follows a character, it has that very variant. A coverage has just what was announced. | Reading the announcement's JSON. |
+| **Markers and ruby.** A passage that's accepted is never cut before a variant marker, inside ruby, between ruby and its base, or inside a base that a ｜ marks. Ruby with no ｜ takes in the whole run of kanji before it. | Every passage is checked for lone markers and doubtful notation. That nothing else is refused is only tested. So is which characters are kanji, that ruby with no ｜ takes in nothing else, and keeping accents, Western words and dashes together. |
+| **What's sent.** A helper is sent just its piece's characters, in order and with the notation taken off, and each ruby on its own base. | Writing the request to the helper. |
+| **No look-alikes.** A piece only goes to a helper that announced every character of its text and its ruby, apart from line feeds, carriage returns and tabs. Where a marker follows a character, the helper announced that very variant. | Reading the announcement's JSON. |
 | **Features.** That helper also has `ruby` for any ruby, and the layout feature that each part of the text is found to need. | Finding which layout feature that is. |
 | **Staying whole.** A reply is set in one piece whenever an available helper can set all of the passage. An empty passage has no pieces. | Waiting for a helper that's still starting. |
 | **Fewest changes.** No way of giving the passage's undividable parts to the available helpers changes helper less often than the reply does. | Breaking ties by the operator's order. |
-| **Who's available.** The roster offers every helper that's marked ready, and no other. A reply only calls one unavailable if it wasn't ready, or didn't set a piece of that passage. | How often a piece is tried again, and the reason that's given. |
-| **Output.** Each piece has the output of its own job. The reply has `output` just when every piece was set, and it's theirs, joined in order. | |
-| **What's unsupported.** Only what no available helper can set is left out. `unsupported` lists just those pieces, in order, each with its text and its byte. | `missing` is proved where it's worked out, but not as far as the reply. `lacks` is only tested. |
-| **Helpers' replies.** One is accepted just when it has the right id, an output, no error, and the very text and ruby of its job. | Reading the reply's JSON. The daemon can't see into the output, so it trusts the helper to have drawn what it says. No test covers that. |
-| **Restarts.** A helper is withdrawn before it's started again. Each process is only offered once it has announced, with that coverage and with no jobs waiting, and only takes the jobs for that announcement. | Noticing that a process has ended, hung or written without being asked. |
-| **Checks.** A `check` request gives no helper a job, and its reply has no output. For the same available helpers, it has the same pieces, helpers and unsupported places as `set`'s. The `check` command never sends a `set`. | That `missing` and `lacks` are the same too, and turning a place into a line, a column and words. |
-| **A manuscript's output.** Its lines rejoin to it, and are cut just after each line feed. Without `--json` or `--proof`, `set --manuscript` prints only if every line has output. It then prints, once and in order, the output of a `set` request for each line alone. | That a manuscript with no problem is printed at all, and `--json`. |
-| **Marks.** Marking a line's text and ruby puts one 〓 for each character or variant that the line's own reply calls missing, and changes nothing else. A variant is kept whole or is one mark. A line gets no marks if it had no problem, or if a helper was unavailable for it. | That the marked line's notation is read as just that text and ruby is checked on every line. That a line which should get marks does get them is only tested. |
+| **Who's available.** Only helpers that are ready are considered. One that's ready is only passed over if it was blamed for failing on that passage. | That the right helper is blamed, how often a piece is tried again, and the reason that's given. |
+| **Output.** Each piece has the output that its helper gave for it. The reply has `output` just when every piece was set, and it's theirs, joined in order. | |
+| **What's unsupported.** Only what no available helper can set is left out. `unsupported` lists just those pieces, in order, each with its text and its byte. | `missing`, as below, and `lacks`. |
+| **Helpers' replies.** One is accepted just when it has the right id, an output, no error, and the very text and ruby that were sent. | Reading the reply's JSON. The daemon can't see into the output, so it trusts the helper to have drawn what it says. No test covers that. |
+| **Restarts.** A restarted helper is given nothing until it has announced again. Only its new announcement counts, and it gets no work that was planned for the old one. | Noticing that a process has ended, hung or written without being asked. |
+| **Checks.** A `check` request gives no helper any work, and its reply has no output. For the same available helpers, it has the same pieces, helpers and unsupported places as `set`'s. The `check` command never sends a `set`. | That `missing` and `lacks` are the same too, and turning a place into a line, a column and words. |
+| **A manuscript's output.** A manuscript is cut just after each line feed, and loses nothing but a byte order mark at its start. Without `--json` or `--proof`, `set --manuscript` prints only if every line has output. It then prints, once and in order, the output of a `set` request for each line alone. | That a manuscript with no problem is printed at all, and `--json`. |
+| **Marks.** Each character or variant that the daemon calls missing for a line becomes one 〓, in text and in ruby, and nothing else changes. A variant is kept whole or is one mark. A line gets no marks if it had no problem, or if a helper was unavailable for it. | What's called missing, as below, and that a line which should get marks does get them. Each marked line is checked before it's sent, to see that its ruby hasn't moved and its text reads back the same. |
 | **A proof's output.** It's printed only if every line has output. It then has, once and in order, the output of a `set` request for each line alone, as it was written or with its marks. So with no problem, it has only the lines as they were written. | That a proof is printed at all, and what goes to standard error. |
-| **Counts.** Adding a line to the order list counts each use of a missing character or variant once, in text and ruby, and nothing else. | Which lines are added, gathering what's missing from the replies, the lists of lines, and sorting and printing the entries. |
+| **Counts.** Adding a line to the order list counts each use of a character or variant that's called missing once, in text and ruby, and nothing else. | What's called missing, as below. Also which lines are added, the lists of lines, and sorting and printing the entries. |
 
-The roster, a passage's task and a helper's task are each proved on their own. That they work together is only tested, and so is everything else, including sockets, signals and the rest of the commands.
+Marks and counts go by the `missing` in the daemon's replies. Working out what no helper has is proved, but giving each character or variant its own name, such as `U+845B U+E0100`, and passing those names on, are only tested. So it isn't proved from end to end that only characters which nobody has are marked or ordered.
+
+Keeping the list of ready helpers, seeing a passage through and running a helper are each proved on their own. That they work together is only tested, and so is everything else, including sockets, signals and the rest of the commands.
 
 The tests in src/ run the daemon on a simulated machine, with helpers that misbehave, and compare the reading of ruby with a model on thousands of short passages. Those in test/ use real processes, signals and a memory limit, and compare the replies for random passages with a model that tries every route. They also compare both commands, on random manuscripts, with setting each line alone, and proofs with a model that puts in the marks.
