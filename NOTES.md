@@ -1,8 +1,7 @@
 # Notes
 
 ## Open questions
-- **Is an accent that's written separately a character of its own in a proof?** Here it is, as it is in the order list. So if only U+0301 is missing, `e` with that accent is printed as `e〓`, and an emoji of several parts gets a mark for each that's missing. The alternative is one mark for a letter with all its accents, which would hide characters that we own.
-- **May a mark take a missing feature away with its character?** Here it may, since helpers are chosen for the line with its marks. If nobody has `é` or `sideways`, then `é` and `aé` have the proofs `〓` and `a〓`, which need no feature, but `café` has none. The alternative is no proof for any line that lacked a feature as it was written.
+None.
 
 ## Rules that always hold
 1. A character is never separated from its variant marker or its ruby.
@@ -19,7 +18,7 @@
 
 ## Other rules
 - Ruby is marked only as Aozora Bunko marks it, by `漢字《かんじ》` and `｜base《reading》`. Any other markup, such as HTML, Aozora's `［＃…］` notes or Unicode's annotation characters U+FFF9 to U+FFFB, is ordinary text, and may be divided.
-- Ruby with no ｜ begins at the first of the kanji before it. ヵ, ケ and 〓 aren't kanji, so in `一ヵ月《いっかげつ》`, `霞ケ関《かすみがせき》` and `〓田《よしだ》` it's on the last kanji alone.
+- Ruby with no ｜ begins at the first of the kanji before it. It doesn't reach back over ヵ, ケ or 〓, so in `一ヵ月《いっかげつ》`, `霞ケ関《かすみがせき》` and `〓田《よしだ》` it's on the last kanji alone.
 - Variation selectors are the only variant markers. The indicator 〾 and a description such as ⿱土口 are ordinary characters, and may be divided.
 - The features are `ruby`, `vertical_forms`, `tate_chu_yoko` and `sideways`, and the text decides which are needed. Arrows and most mathematical signs need none, and a Roman numeral such as Ⅷ or a lone Greek letter needs `sideways`.
 - The helper may change beside punctuation, since pieces are runs within a line, and not lines.
@@ -36,7 +35,7 @@
 - If a helper fails, the whole passage is planned again, so a helper may be sent the same text twice.
 - A helper that declines a piece, changes its text or fails twice on one passage is passed over for all of that passage, and listed as unavailable. Failing between two of its pieces counts, unless the helper was setting another passage's.
 - A passage is given up after 10 minutes, or ten times `--timeout` if that's longer. At a shutdown, those in hand get about 30 s more.
-- Large passages take turns at memory, by the most that each could need. One is refused as `busy` if it waits for 30 to 60 s, or has to wait when its client has closed its sending side. One that needs more than the daemon's whole limit has its connection closed with no reply.
+- Passages take turns at memory, by the most that each could need, so under a memory limit even a short one may wait behind large ones. One is refused as `busy` if it waits for 30 to 60 s, or has to wait when its client has closed its sending side. One that needs more than the daemon's whole limit has its connection closed with no reply.
 - A connection that's silent for a minute between requests is closed. The socket's file stays after the daemon ends, and the next one takes it over.
 - Only a line feed ends a manuscript's line, and a carriage return before it stays in the passage. The byte order mark that's skipped takes no column, and any other is a character.
 - A line is too long if its `set` request would be over 1 MiB, once it's written as JSON. A `check` request may be two bytes over, since "check" is that much longer than "set".
@@ -47,5 +46,7 @@
 - The first helper, whose lines aren't listed for proofreading, is the first that the operator named, even if it's down or sets nothing.
 - If a helper restarts with other fonts during a check, the order list has whatever was missing for any line, and still counts it on every line.
 - In a proof, a missing variant is one mark, even if a helper has its bare character. Ruby gets marks too, and stays on the whole of its base. Notation is never marked, but a plain ｜, 《 or 》 is.
+- An accent that's written separately is a character of its own in a proof, as it is in the order list. So if only U+0301 is missing, `e` with that accent is printed as `e〓`, and an emoji of several parts gets a mark for each that's missing.
+- In a proof, features go by the line with its marks. If nobody has `é` or `sideways`, then `é` and `aé` have the proofs `〓` and `a〓`, but `café` has none.
 - A proof's lines are all tried as they were written before any is sent with its marks. What's missing, and who was unavailable for a line, go by that first try, and so does standard error. If the second try fails, the line is only listed after `no proof`, unless it ends the manuscript with 3.
 - A line that its marks would make too long has no proof.
