@@ -55,3 +55,25 @@ test "with every helper down, nothing is set" {
     }
   })
 }
+
+test "set skips a byte order mark at the very start, and counts bytes from after it" {
+  with_daemon("body names", _ => {
+    expect run_set("\u{FEFF}山と川") == CommandResult { stdout: "[body 山と川]" }
+    expect run_set("\u{FEFF}山𩸽") == CommandResult {
+      exit_code: 1,
+      stderr: "can't set \"𩸽\" at byte 3: no helper has U+29E3D\n",
+    }
+
+    expect run_set("\u{FEFF}") == CommandResult {}
+  })
+}
+
+test "any other byte order mark is a character, and so is one that's sent to the socket" {
+  with_daemon("body names", _ => {
+    (text, at) = each(("\u{FEFF}\u{FEFF}山", 0), ("山\u{FEFF}", 3), ("\n\u{FEFF}", 1))
+    result = run_set(text)
+    expect result.exit_code == 1 and result.stdout == ""
+    expect result.stderr.ends_with(" at byte {at}: no helper has U+FEFF\n")
+    expect stage.typeset("\u{FEFF}山").unsupported.map(place => place.text) == ["\u{FEFF}"]
+  })
+}
