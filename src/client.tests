@@ -77,3 +77,23 @@ test "any other byte order mark is a character, and so is one that's sent to the
     expect stage.typeset("\u{FEFF}山").unsupported.map(place => place.text) == ["\u{FEFF}"]
   })
 }
+
+test "no command's answer depends on whether the file was saved with a byte order mark" {
+  command = each("set", "set --json", "set --manuscript", "set --manuscript --proof", "check")
+  texts: List<List<u8>> = [
+    concat([""]),
+    concat(["𠮷山\r\n"]),
+    concat(["山𩸽\n\u{FEFF}"]),
+    concat(["山《》"]),
+    concat(["《やま》"]),
+    concat(["\u{E0100}"]),
+    concat(["山", [0xFF]]),
+  ]
+
+  with_daemon("body names", _ => {
+    for text in texts {
+      expect run_command("{command} --socket set.sock", input: concat(["\u{FEFF}", text]))
+        == run_command("{command} --socket set.sock", input: text)
+    }
+  })
+}
