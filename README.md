@@ -25,6 +25,8 @@ That runs `demo/helper body` and `demo/helper names`, two sample helpers that wr
 
 A passage is UTF-8 text. `漢字《かんじ》` puts ruby on the run of kanji before it, and `｜東京タワー《とうきょうたわー》` on everything after the full-width bar. Write `｜｜` for a plain ｜, and `｜《` for a plain 《.
 
+`set` skips one byte order mark at the very start of its input, and counts bytes from after it. Anywhere else, or in a request that's sent to the socket, U+FEFF is a character.
+
 These are never divided: a character with its variant marker and accents, a word with its ruby, a Western word or number, and `――`, `……` or `〳〵`.
 
 | Feature | Is needed for |

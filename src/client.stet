@@ -6,13 +6,16 @@ import net
 import streams
 import system
 import ./client_protocol { HelperStatus, Order, Reply, Request, Typeset }
+import ./manuscript
 
 pub const incomplete: u8 = 1
 pub const failed: u8 = 3
 
 // Has the passage on standard input set, and returns the exit code.
 pub fn set(socket: Path, as_json: Bool) -> u8 {
-  text = io.read_stdin().into_text() else fail error.other("the passage isn't UTF-8")
+  input = io.read_stdin()
+  passage = manuscript.without_byte_order_mark(input)
+  text = passage.utf8() else fail error.other("the passage isn't UTF-8")
   show(ask(socket, :set(Order { text })), as_json)
 }
 

@@ -1,7 +1,7 @@
 // Divides a manuscript into lines, each of which is a passage of its own.
-const byte_order_mark = "\u{FEFF}"
-
 pub data NotUtf8 { line: Int }
+
+pub fn without_byte_order_mark(file: [u8]) -> [u8] { file.strip_prefix("\u{FEFF}") else file }
 
 // Each line keeps its line feed.
 pub fn lines(manuscript: [u8]) -> List<Str> {
@@ -16,7 +16,7 @@ pub fn lines(manuscript: [u8]) -> List<Str> {
     }
   }
 
-  text = manuscript.strip_prefix(byte_order_mark) else manuscript
+  text = without_byte_order_mark(manuscript)
   var found = List<Str>(), start: Size = 0
   while start < text.size {
     invariant start <= text.size and found.flat_map(line => line.bytes) == text[..start]
