@@ -399,3 +399,25 @@ test "--proof needs --manuscript, and can't have --json" {
     expect result.exit_code == 2 and result.stdout == ""
   })
 }
+
+test "characters that an unavailable helper owns aren't said to be missing" {
+  with_daemon("body names", [("body.habit", "refuses")], _ => {
+    expect run_set("山の毒\n𩸽\n") == CommandResult {
+      exit_code: 1,
+      stderr: """
+        body was unavailable: refused: no thanks
+        1:1: can't set "山": no available helper has U+5C71
+        1:3: can't set "毒": no available helper has U+6BD2
+        2:1: can't set "𩸽": no helper has U+29E3D
+
+        """,
+    }
+
+    expect run_command("set --socket set.sock", input: "山の毒").stderr == """
+      body was unavailable: refused: no thanks
+      can't set "山" at byte 0: no available helper has U+5C71
+      can't set "毒" at byte 6: no available helper has U+6BD2
+
+      """
+  })
+}
