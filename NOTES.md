@@ -15,6 +15,7 @@ None.
 9. An order list has just the characters and variants that the readable lines use and no helper has, with true counts.
 10. A proof has a mark for each missing character, and differs from the manuscript in nothing else. A line gets no marks if a helper was unavailable for it.
 11. A manuscript with no problem has a proof that's identical to its ordinary output.
+12. `no helper has` is only said when every helper was considered.
 
 ## Other rules
 - Ruby is marked only as Aozora Bunko marks it, by `漢字《かんじ》` and `｜base《reading》`. Any other markup, such as HTML, Aozora's `［＃…］` notes or Unicode's annotation characters U+FFF9 to U+FFFB, is ordinary text, and may be divided.

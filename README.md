@@ -19,6 +19,8 @@ That runs `demo/helper body` and `demo/helper names`, two sample helpers that wr
     body: ready, 21,458 characters, 0 variants, ruby, vertical_forms, tate_chu_yoko, sideways
     names: ready, 90 characters, 2 variants, ruby
 
+`no helper has` is only said when every helper was considered. If one was unavailable for that passage or line, every command says `no available helper has`, since you may well own the character.
+
 `--json` prints the daemon's whole reply. `set` exits with 1 if anything is unsupported, 2 for a wrong command line and 3 for any other failure. SIGTERM or Ctrl-C stops the daemon and its helpers. Whoever may write to the socket can use it, so set the umask or the folder's mode to suit.
 
 ## Passages

@@ -73,7 +73,8 @@ fn describe_helper(helper: HelperStatus) -> Text {
 fn warn(typeset: Typeset) {
   warn_of_unavailable(typeset.unavailable)
   for place in typeset.unsupported {
-    io.print_error("can't set {json.quote(place.text)} at byte {place.at}: {place.reason()}")
+    reason = place.reason(typeset.unavailable)
+    io.print_error("can't set {json.quote(place.text)} at byte {place.at}: {reason}")
   }
 }
 

@@ -47,7 +47,7 @@ fn Findings.add_typeset(edit self, line: Str, typeset: Typeset) {
   for place in typeset.unsupported {
     column += line[counted..place.at].char_count()
     counted = place.at
-    words = "can't set {json.quote(place.text)}: {place.reason()}"
+    words = "can't set {json.quote(place.text)}: {place.reason(typeset.unavailable)}"
     @problems.push(Problem { line: number, column, words })
     @missing.extend(place.missing)
   }

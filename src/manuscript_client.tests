@@ -55,7 +55,7 @@ test "a helper that declines a line spoils only that line" {
     expect run_set("山\n毒\n川\n") == CommandResult {
       exit_code: 1,
       stderr: "body was unavailable: refused: no thanks\n"
-        + "2:1: can't set \"毒\": no helper has U+6BD2\n",
+        + "2:1: can't set \"毒\": no available helper has U+6BD2\n",
     }
   })
 }
@@ -204,8 +204,8 @@ test "there's no order list if a helper was unavailable" {
     expect run_check("𠮷\n𠮷\n") == CommandResult {
       exit_code: 1,
       stdout: """
-        1:1: can't set "𠮷": no helper has U+20BB7
-        2:1: can't set "𠮷": no helper has U+20BB7
+        1:1: can't set "𠮷": no available helper has U+20BB7
+        2:1: can't set "𠮷": no available helper has U+20BB7
 
         """,
       stderr: """
@@ -336,7 +336,7 @@ test "a line gets no marks if a helper was unavailable for it" {
       exit_code: 1,
       stderr: """
         names was unavailable: ended
-        2:1: can't set "𠮷": no helper has U+20BB7
+        2:1: can't set "𠮷": no available helper has U+20BB7
         no proof: line 2
 
         """,

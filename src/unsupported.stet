@@ -6,18 +6,21 @@ import ./pieces { Offer, Piece }
 pub data Unsupported {
   at: Size,  // the byte of the passage where it begins
   text: Text,
-  // What no helper has. It's empty if the helpers only have everything between them.
+  // What no available helper has. It's empty if they only have everything between them.
   missing: List<Text>,
   lacks: Map<Text, List<Text>>,  // what each helper would need
 }
 
-pub fn Unsupported.reason(self) -> Text {
+// `unavailable` has the helpers that weren't considered for this place's passage.
+pub fn Unsupported.reason(self, unavailable: Map<Text, Text>) -> Text {
   if @lacks.is_empty() {
     "no helper is available"
   } else if @missing.is_empty() {
     @lacks.map((name, lacking) => "{name} lacks {lacking.join(", ")}").join("; ")
-  } else {
+  } else if unavailable.is_empty() {
     "no helper has {@missing.join(", ")}"
+  } else {
+    "no available helper has {@missing.join(", ")}"
   }
 }
 
