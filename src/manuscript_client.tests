@@ -355,18 +355,46 @@ test "a line gets its marks if the helper was only unavailable for another" {
   })
 }
 
-test "a helper that fails on a mark adds nothing to the problems" {
-  habit = each("refuses", "crashes", "substitutes")
-  with_daemon("body", [("body.habit", habit)], _ => {
-    expect run_proof("𩸽\n山")
-      == CommandResult { exit_code: 1, stderr: lacks_hokke("1:1") + "no proof: line 1\n" }
+test "a marked line that can't be set says what it lacks with its marks" {
+  with_daemon("body names", _ => {
+    expect run_proof("山\n𠮷田𩸽《よしだ》\n𠮷《ヨシ》\n") == CommandResult {
+      exit_code: 1,
+      stderr: """
+        2:1: can't set "𠮷田𩸽《よしだ》": no helper has U+29E3D
+        3:1: can't set "𠮷《ヨシ》": body lacks U+20BB7; names lacks U+30E8, U+30B7
+        2: with marks: body lacks U+20BB7; names lacks U+3013
+        no proof: lines 2, 3
+
+        """,
+    }
   })
 }
 
-test "another helper may take over a marked line" {
+test "a helper that fails on a mark is named, and then what that leaves unset" {
+  (habit, reason) = each(
+    ("refuses", "refused: no thanks"),
+    ("crashes", "ended"),
+    ("substitutes", "changed the text"),
+  )
+  with_daemon("body names", [("body.habit", habit.bytes)], _ => {
+    expect run_proof("山\n山𩸽\n") == CommandResult {
+      exit_code: 1,
+      stderr: lacks_hokke("2:2") + """
+        body was unavailable: {reason}
+        2: with marks: no available helper has U+5C71, U+3013
+        no proof: line 2
+
+        """,
+    }
+  })
+}
+
+test "another helper may take over a marked line, and the first is named" {
   with_daemon("body spare", [("body.habit", "refuses"), ("spare.fonts", "body")], _ => {
-    expect run_proof("𩸽\n山")
-      == CommandResult { stdout: "[spare 〓\n][body 山]", stderr: lacks_hokke("1:1") }
+    expect run_proof("𩸽\n山") == CommandResult {
+      stdout: "[spare 〓\n][body 山]",
+      stderr: lacks_hokke("1:1") + "body was unavailable: refused: no thanks\n",
+    }
   })
 }
 
