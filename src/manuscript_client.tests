@@ -398,6 +398,29 @@ test "another helper may take over a marked line, and the first is named" {
   })
 }
 
+test "a proof tells all that setting its marked lines by hand would, and names no helper twice" {
+  habit = each("", "refuses", "crashes", "hangs", "substitutes", "miscounts")
+  helpers = each("body", "body names", "body spare")
+  first_line = each("川\n", "毒\n")
+  with_daemon(helpers, [("body.habit", habit.bytes), ("spare.fonts", "body")], _ => {
+    text = first_line + "𩸽の山\n山\n𩸽とabc"
+    var expected = run_set(text).stderr
+    for line in run_set("\n〓の山\n\n〓とabc").stderr.lines() {
+      if line.cut_text("\": ") is (place, some(reason)) {
+        expected.add("{place.cut(':').0}: with marks: {reason}\n")
+      } else if not expected.lines().has(line) {
+        expected.add("{line}\n")
+      }
+    }
+
+    (told, some(unset)) = run_proof(text).stderr.cut_text("no proof: ") else panic("abc is unset")
+    expect told == expected
+    for number in unset.trim().words().list()[1..] {
+      expect told.lines().any(line => line.starts_with("{number.trim_suffix(",")}:"))
+    }
+  })
+}
+
 test "a daemon that gives up or is lost ends a proof at that line, with or without its marks" {
   (signal, reason) = each(
     (unix.SignalKind.term, "the daemon ran out of time for this passage"),

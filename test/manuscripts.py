@@ -32,14 +32,17 @@ def listed(numbers):
     return ("line " if len(numbers) == 1 else "lines ") + ", ".join(map(str, numbers))
 
 
+def reason(place):
+    lacks = "; ".join(f"{name} lacks {', '.join(what)}" for name, what in place["lacks"].items())
+    return "no helper has " + ", ".join(place["missing"]) if place["missing"] else lacks
+
+
 def problems_in(reply):
     """Each problem's byte and words."""
     if reply["type"] == "error":
         yield reply["at"], reply["message"].split(": ", 1)[1]
     for place in reply.get("unsupported", []):
-        lacks = "; ".join(f"{name} lacks {', '.join(what)}" for name, what in place["lacks"].items())
-        why = "no helper has " + ", ".join(place["missing"]) if place["missing"] else lacks
-        yield place["at"], f"can't set {quote(place['text'])}: {why}"
+        yield place["at"], f"can't set {quote(place['text'])}: {reason(place)}"
 
 
 def with_marks(line):
@@ -54,10 +57,13 @@ def with_marks(line):
 
 def compare_proof(lines, replies, problems):
     """A proof has to agree with each line being set alone, once the model has marked it."""
-    outputs = [
-        reply["type"] == "set" and ask({"op": "set", "text": with_marks(line)}).get("output")
-        for line, reply in zip(lines, replies)
-    ]
+    outputs = []
+    for number, (line, reply) in enumerate(zip(lines, replies), 1):
+        if reply["type"] == "set" and "〓" in with_marks(line):
+            reply = ask({"op": "set", "text": with_marks(line)})
+            for place in reply["unsupported"]:
+                problems += f"{number}: with marks: {reason(place)}\n"
+        outputs.append(reply.get("output"))
     unset = [number for number, output in enumerate(outputs, 1) if not output]
     if unset:
         expected = 1, "", problems + f"no proof: {listed(unset)}\n"
@@ -152,7 +158,9 @@ with daemon("body", "names", helper=SAMPLE_HELPER):
     assert run(PROOF, "𩸽の" + rest)[:2] == (0, f'<span class="body">〓の{html}</span>')
     assert run(PROOF, "𩸽の" + rest + " ") == (1, "", f"1:1: {TOO_LONG}\nno proof: line 1\n")
     assert run(PROOF, "éの" + rest + "  ") == (
-        1, "", '1:1: can\'t set "é": no helper has U+00E9\nno proof: line 1\n'
+        1,
+        "",
+        f'1:1: can\'t set "é": no helper has U+00E9\n1: with marks: {TOO_LONG}\nno proof: line 1\n',
     )
 
     assert run(PROOF, "𩸽あ" * 149_000)[:2] == (0, f'<span class="body">{"〓あ" * 149_000}</span>')
