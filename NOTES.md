@@ -16,6 +16,7 @@ None.
 10. A proof has a mark for each missing character, and differs from the manuscript in nothing else. A line gets no marks if a helper was unavailable for it.
 11. A manuscript with no problem has a proof that's identical to its ordinary output.
 12. `no helper has` is only said when every helper was considered.
+13. Every line after `no proof` has its reason on standard error, and every helper that was unavailable for a proof is named once.
 
 ## Other rules
 - Ruby is marked only as Aozora Bunko marks it, by `漢字《かんじ》` and `｜base《reading》`. Any other markup, such as HTML, Aozora's `［＃…］` notes or Unicode's annotation characters U+FFF9 to U+FFFB, is ordinary text, and may be divided.
@@ -49,5 +50,5 @@ None.
 - In a proof, a missing variant is one mark, even if a helper has its bare character. Ruby gets marks too, and stays on the whole of its base. Notation is never marked, but a plain ｜, 《 or 》 is.
 - An accent that's written separately is a character of its own in a proof, as it is in the order list. So if only U+0301 is missing, `e` with that accent is printed as `e〓`, and an emoji of several parts gets a mark for each that's missing.
 - In a proof, features go by the line with its marks. If nobody has `é` or `sideways`, then `é` and `aé` have the proofs `〓` and `a〓`, but `café` has none.
-- A proof's lines are all tried as they were written before any is sent with its marks. What's missing, and who was unavailable for a line, go by that first try, and so does standard error. If the second try fails, the line is only listed after `no proof`, unless it ends the manuscript with 3.
-- A line that its marks would make too long has no proof.
+- A proof's lines are all tried as they were written before any is sent with its marks. What's missing, and whether a line gets marks, go by that first try. If that try ends the manuscript with 3, no marked line is sent.
+- A line that its marks would make too long has no proof. A marked line has one `with marks` entry for each of its problems, even if they read the same.

@@ -67,7 +67,9 @@ With `--proof`, `set --manuscript` prints one 〓 (U+3013) for each character or
     1:1: can't set "𩸽《ほっけ》": no helper has U+29E3D
     <span class="body"><ruby>〓<rt>ほっけ</rt></ruby>を焼く</span>
 
-Standard error has the same problems and unavailable helpers as without `--proof`. If every line can be set with its marks, it prints the joined output and exits with 0. A helper has to have the mark, and helpers are chosen as usual for the line with its marks.
+Standard error begins with the same unavailable helpers and problems as without `--proof`. It then names any other helper that was unavailable for a marked line, and gives each problem of the marked lines, as in `2: with marks: body lacks U+20BB7; names lacks U+3013`.
+
+If every line can be set with its marks, it prints the joined output and exits with 0. A helper has to have the mark, and helpers are chosen as usual for the line with its marks.
 
 Marks don't cure bad notation, a line that's too long, a feature that the marked line needs, or characters that the helpers only have between them. A line gets no marks if a helper was unavailable for it. If any line still can't be set, nothing is printed, standard error ends with a line such as `no proof: lines 2, 3`, and it exits with 1. `--proof` needs `--manuscript`, and can't have `--json`.
 

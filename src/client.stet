@@ -79,5 +79,7 @@ fn warn(typeset: Typeset) {
 }
 
 pub fn warn_of_unavailable(reasons: Map<Text, Text>) {
-  for name, reason in reasons { io.print_error("{name} was unavailable: {reason}") }
+  for name, reason in reasons { warn_of_helper(name, reason) }
 }
+
+pub fn warn_of_helper(name: Str, reason: Str) { io.print_error("{name} was unavailable: {reason}") }

@@ -5,9 +5,13 @@ import ./manuscript { LineList }
 import ./order_list { OrderList }
 import ./passage
 
-pub data Problem { line: Int, column: Int, words: Text }
+// `text` is what couldn't be set, unless the whole line was refused.
+pub data Problem { line: Int, column: Int, text: Text? = none, reason: Text }
 
-pub fn Problem.describe(self) -> Text { "{@line}:{@column}: {@words}" }
+pub fn Problem.describe(self) -> Text {
+  what = if @text is some(text) { "can't set {json.quote(text)}: " } else { "" }
+  "{@line}:{@column}: {what}{@reason}"
+}
 
 pub type Findings {
   pub readonly outputs: List<Text?> = [],  // one for each line so far
@@ -47,8 +51,8 @@ fn Findings.add_typeset(edit self, line: Str, typeset: Typeset) {
   for place in typeset.unsupported {
     column += line[counted..place.at].char_count()
     counted = place.at
-    words = "can't set {json.quote(place.text)}: {place.reason(typeset.unavailable)}"
-    @problems.push(Problem { line: number, column, words })
+    reason = place.reason(typeset.unavailable)
+    @problems.push(Problem { line: number, column, text: place.text, reason })
     @missing.extend(place.missing)
   }
 
@@ -63,7 +67,7 @@ fn Findings.add_refusal(edit self, line: Str, refusal: Refusal) {
   }
 
   column = line[..at].char_count() + 1
-  @problems.push(Problem { line: @next_line(), column, words: refusal.without_byte() })
+  @problems.push(Problem { line: @next_line(), column, reason: refusal.without_byte() })
   @refused_lines.add(@next_line())
   @outputs.push(none)
 }

@@ -76,8 +76,9 @@ pub fn set_proof(socket: Path) -> u8 {
 
   // The marked lines go last, so that nothing they do to a helper can change what was reported.
   second = survey(socket, first.marked.map(line => line.text[..]), :set, as_json: false)
+  warn_of_marked_lines(first, second.found)
   if second.stopped is some(reason) {
-    return give_up(first.marked[second.found.outputs.size].at + 1, reason)
+    return give_up(first.number_of_marked(second.found.next_line()), reason)
   }
 
   found = with_outputs(first.found, first.marked, second.found.outputs)
@@ -88,6 +89,17 @@ pub fn set_proof(socket: Path) -> u8 {
 
   io.write_stdout(output)
   0
+}
+
+// Adds what the marked lines ran into to what has been said of the lines as they were written.
+fn warn_of_marked_lines(first: Survey, with_marks: Findings) {
+  for name, reason in with_marks.unavailable {
+    if not first.found.unavailable.has(name) { client.warn_of_helper(name, reason) }
+  }
+
+  for problem in with_marks.problems {
+    io.print_error("{first.number_of_marked(problem.line)}: with marks: {problem.reason}")
+  }
 }
 
 // Gives each marked line the output for its marked form.
@@ -151,6 +163,9 @@ data Survey {
 
 // A line with its marks, and its position among the lines.
 data MarkedLine { at: Size, text: Text }
+
+// Turns a line's number among the marked lines into its number in the manuscript.
+fn Survey.number_of_marked(self, line: Int) -> Int { @marked[line - 1].at + 1 }
 
 fn survey(
   socket: Path,

@@ -313,9 +313,17 @@ test "marks cure nothing else, and the lines that still can't be set are listed"
         """,
     }
 
-    text = "𩸽\n" + each("𩸽abc", "café", "𠮷𩸽《よし》", "𩸽《》")
-    expect run_proof(text)
-      == CommandResult { exit_code: 1, stderr: run_set(text).stderr + "no proof: line 2\n" }
+    (line, with_marks) = each(
+      ("𩸽abc", "2: with marks: no helper has sideways\n"),
+      ("café", "2: with marks: no helper has sideways\n"),
+      ("𠮷𩸽《よし》", "2: with marks: body lacks U+20BB7; names lacks U+3013\n"),
+      ("𩸽《》", ""),
+    )
+    text = "𩸽\n" + line
+    expect run_proof(text) == CommandResult {
+      exit_code: 1,
+      stderr: run_set(text).stderr + with_marks + "no proof: line 2\n",
+    }
   })
 }
 
@@ -325,8 +333,10 @@ test "a line's features are those that it needs with its marks" {
 
 test "a helper has to have the mark" {
   with_daemon("names", _ => {
-    expect run_proof("あ\nあ𩸽\n")
-      == CommandResult { exit_code: 1, stderr: lacks_hokke("2:2") + "no proof: line 2\n" }
+    expect run_proof("あ\nあ𩸽\n") == CommandResult {
+      exit_code: 1,
+      stderr: lacks_hokke("2:2") + "2: with marks: no helper has U+3013\nno proof: line 2\n",
+    }
   })
 }
 
@@ -405,6 +415,7 @@ test "a proof tells all that setting its marked lines by hand would, and names n
   with_daemon(helpers, [("body.habit", habit.bytes), ("spare.fonts", "body")], _ => {
     text = first_line + "𩸽の山\n山\n𩸽とabc"
     var expected = run_set(text).stderr
+    wait(5s)  // Each command should begin with the helpers ready.
     for line in run_set("\n〓の山\n\n〓とabc").stderr.lines() {
       if line.cut_text("\": ") is (place, some(reason)) {
         expected.add("{place.cut(':').0}: with marks: {reason}\n")
@@ -413,6 +424,7 @@ test "a proof tells all that setting its marked lines by hand would, and names n
       }
     }
 
+    wait(5s)
     (told, some(unset)) = run_proof(text).stderr.cut_text("no proof: ") else panic("abc is unset")
     expect told == expected
     for number in unset.trim().words().list()[1..] {
@@ -433,6 +445,21 @@ test "a daemon that gives up or is lost ends a proof at that line, with or witho
     daemon.signal(signal)
     expect command.wait_for_exit(60s) == 3 and command.stdout() == ""
     expect command.stderr() == lacks_hokke("2:1") + "whocanset: line {line}: {reason}\n"
+  })
+}
+
+test "what the marked lines ran into is told before a message that ends the proof" {
+  with_daemon("body", [("body.habit", "hangs")], daemon => {
+    command = start_command(proof_command, piped_input: "山\n𩸽\n𩸽".bytes)
+    wait(75s)
+    daemon.signal(:kill)
+    expect command.wait_for_exit(5s) == 3 and command.stdout() == ""
+    expect command.stderr() == lacks_hokke("2:1") + lacks_hokke("3:1") + """
+      body was unavailable: took over 30s
+      2: with marks: no helper is available
+      whocanset: line 3: the daemon didn't reply
+
+      """
   })
 }
 
