@@ -499,3 +499,48 @@ test "characters that an unavailable helper owns aren't said to be missing" {
       """
   })
 }
+
+fn left_unset(lines: [Int]) -> Text {
+  lines.map(line => "{line}:1: can't set \"毒\\n\": no helper is available\n").join("")
+}
+
+const body_hung = "body was unavailable: took over 30s\n"
+
+test "a manuscript stops at the third line that a helper hung on" {
+  with_daemon("body", [("body.habit", "hangs")], daemon => {
+    expect run_set("毒\n山\n毒\n山\n毒\n毒川\n") == CommandResult {
+      exit_code: 3,
+      stderr: body_hung + left_unset([1, 3, 5]) + "whocanset: line 5: body hung on three lines\n",
+    }
+
+    expect not daemon.stderr().contains("川")
+    expect run_set("毒\n山\n毒\n山\n")
+      == CommandResult { exit_code: 1, stderr: body_hung + left_unset([1, 3]) }
+  })
+}
+
+test "--json ends with the reply to the third line that a helper hung on" {
+  with_daemon("body", [("body.habit", "hangs")], _ => {
+    result = run_command("set --manuscript --json --socket set.sock", input: "毒\n".repeat(4))
+    expect result.exit_code == 3 and result.stderr.ends_with("line 3: body hung on three lines\n")
+    [_, _, last] = result.stdout.lines() else panic("three lines were answered")
+    expect last
+      == `{"type":"set","line":3,"pieces":[{"text":"毒\n"}],`
+        + `"unsupported":[{"at":0,"text":"毒\n","missing":["U+6BD2"],"lacks":{}}],`
+        + `"unavailable":{"body":"took over 30s"}}`
+  })
+}
+
+test "a proof's marked lines count toward the three" {
+  with_daemon("body", [("body.habit", "hangs")], _ => {
+    expect run_proof("山\n𩸽\n𩸽\n𩸽\n毒\n") == CommandResult {
+      exit_code: 3,
+      stderr: body_hung + ["2:1", "3:1", "4:1"].map(lacks_hokke).join("") + left_unset([5]) + """
+        2: with marks: no helper is available
+        3: with marks: no helper is available
+        whocanset: line 3: body hung on three lines
+
+        """,
+    }
+  })
+}
