@@ -544,3 +544,50 @@ test "a proof's marked lines count toward the three" {
     }
   })
 }
+
+// For a body that hangs on 毒 and 城, and a names that hangs on 𠮷.
+table Line    | text: Str | is_set: Bool | against_body: Int | against_names: Int {
+  ordinary    | "山"      | true         | 0                 | 0
+  taken_over  | "城"      | true         | 0                 | 0
+  unsupported | "𩸽"      | false        | 0                 | 0
+  hangs_body  | "毒"      | false        | 1                 | 0
+  hangs_names | "𠮷"      | false        | 0                 | 1
+  hangs_both  | "毒𠮷"    | false        | 1                 | 1
+}
+
+type Book = List<Line> where it.size <= 10
+
+test "no helper stalls more than three of a book's unset lines, and nothing else stops it" (
+  book: Book,
+) {
+  set_time_limit(120s)
+  habits = [
+    ("body.habit", "hangs on any of 毒城".bytes),
+    ("names.habit", "hangs on any of 𠮷".bytes),
+  ]
+  with_daemon("body names", habits, _ => {
+    result = run_set(book.map(line => line.text).join("\n"))
+    for count in 1..=book.size {
+      body = book[..count].sum(line => line.against_body)
+      names = book[..count].sum(line => line.against_names)
+      if body < 3 and names < 3 { continue }
+
+      [.., problem, message] = result.stderr.lines() else panic("it says why it stopped")
+      expect result.exit_code == 3 and result.stdout == "" and problem.starts_with("{count}:")
+      expect (body == 3 and message == "whocanset: line {count}: body hung on three lines")
+        or (names == 3 and message == "whocanset: line {count}: names hung on three lines")
+      return
+    }
+
+    expect result.exit_code == if book.all(line => line.is_set) { 0 } else { 1 }
+  })
+}
+
+test "a helper that crashes, declines or never announces itself hasn't hung on a line" {
+  habit = each("crashes", "babbles", "refuses", "substitutes", "exits", "mute")
+  command = each("set --manuscript", "set --manuscript --proof", "check")
+  with_daemon("body", [("body.habit", habit.bytes)], _ => {
+    result = run_command("{command} --socket set.sock", input: "毒\n𩸽\n".repeat(4))
+    expect result.exit_code == 1 and not result.stderr.contains("hung")
+  })
+}

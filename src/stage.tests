@@ -45,6 +45,11 @@ fn answer_requests(name: Str, habit: Str, fonts: Str) {
     io.print_error("{fonts} fonts were sent {spans.map(drawn).join("")}")
     var reply = helper_protocol.Reply { id, spans, output: "[{name} {spans.map(drawn).join("")}]" }
 
+    fatal = habit.strip_prefix("hangs on any of ") else ""
+    if fatal.char_list().any(c => spans.any(span => span.text.contains("{c}"))) {
+      _ = tasks.sleep(forever)
+    }
+
     // Only a piece that has 毒 or a proof's mark in it brings out these habits.
     if spans.any(span => span.text.contains("毒") or span.text.contains("〓")) {
       match habit {
