@@ -59,6 +59,8 @@ These are never divided: a character with its variant marker and accents, a word
 
 Both name each unavailable helper once on standard error, and exit with 1 if there's a problem. A manuscript that isn't UTF-8, `busy`, `gave_up` or a lost daemon ends them with 3 and a message that names the line, and with no joined output or order list. With `--json`, standard output instead has one reply for each line, with `"line":N` added.
 
+`set --manuscript` also ends with 3 at the third line that's left unset after the same helper ran out of time on it, as in `whocanset: line 5: body hung on three lines`. The problems, or the replies, are printed up to and including that line. The lines needn't be in a row, and a proof's marked lines count too. Lines that another helper takes over don't count, and nor do crashes or declined pieces.
+
 ### A proof, while characters are on order
 
 With `--proof`, `set --manuscript` prints one 〓 (U+3013) for each character or variant that no helper has, in text and in ruby, and all the rest as it was written.

@@ -41,6 +41,13 @@ pub data HelperStatus {
 
 pub type HelperState = starting | ready | down
 
+const took_over = "took over "
+
+// The reason that's given for a helper that ran out of time, on a piece or on its announcement.
+pub fn timeout_reason(timeout: Duration) -> Text { "{took_over}{timeout}" }
+
+pub fn is_timeout_reason(reason: Str) -> Bool { reason.starts_with(took_over) }
+
 pub data Refusal {
   code: RefusalCode,
   message: Text,

@@ -6,7 +6,7 @@ import io
 import json
 import system
 import ./client { Connection }
-import ./client_protocol { Order, Refusal, Reply, Request }
+import ./client_protocol { HelperStatus, Order, Refusal, Reply, Request, is_timeout_reason }
 import ./findings { Findings }
 import ./manuscript
 import ./marks
@@ -37,7 +37,7 @@ pub fn set(socket: Path, as_json: Bool) -> u8 {
   client.warn_of_unavailable(found.unavailable)
   for problem in found.problems { io.print_error(problem.describe()) }
   if as_json { io.write_stdout(replies) }
-  if stopped is some(reason) { return give_up(found.next_line(), reason) }
+  if stopped is some(stop) { return give_up(stop.line, stop.reason) }
 
   output = found.joined_output() else return client.incomplete
   if not as_json { io.write_stdout(output) }
@@ -72,13 +72,14 @@ pub fn set_proof(socket: Path) -> u8 {
 
   client.warn_of_unavailable(first.found.unavailable)
   for problem in first.found.problems { io.print_error(problem.describe()) }
-  if first.stopped is some(reason) { return give_up(first.found.next_line(), reason) }
+  if first.stopped is some(stop) { return give_up(stop.line, stop.reason) }
 
   // The marked lines go last, so that nothing they do to a helper can change what was reported.
-  second = survey(socket, first.marked.map(line => line.text[..]), :set, as_json: false)
+  marked_lines = first.marked.map(line => line.text[..])
+  second = survey(socket, marked_lines, :set, as_json: false, earlier_hangs: first.hangs)
   warn_of_marked_lines(first, second.found)
-  if second.stopped is some(reason) {
-    return give_up(first.number_of_marked(second.found.next_line()), reason)
+  if second.stopped is some(stop) {
+    return give_up(first.number_of_marked(stop.line), stop.reason)
   }
 
   found = with_outputs(first.found, first.marked, second.found.outputs)
@@ -128,7 +129,7 @@ pub fn check(socket: Path, as_json: Bool) -> u8 {
     print(found.problems.map(problem => problem.describe()))
   }
 
-  if stopped is some(reason) { return give_up(found.next_line(), reason) }
+  if stopped is some(stop) { return give_up(stop.line, stop.reason) }
 
   if not found.unavailable.is_empty() {
     io.print_error("there's no order list, since an unavailable helper may have what's missing")
@@ -158,8 +159,12 @@ data Survey {
   replies: Text = "",             // for --json
   helpers: List<Text> = [],       // in the operator's order, for where to proofread
   marked: List<MarkedLine> = [],  // for --proof
-  stopped: Text? = none,          // why the next line wasn't answered, unless every line was
+  hangs: Map<Text, Int>,          // how many lines were left unset after each helper hung on them
+  stopped: Stop? = none,
 }
+
+// The line at which a survey was cut short.
+data Stop { line: Int, reason: Text }
 
 // A line with its marks, and its position among the lines.
 data MarkedLine { at: Size, text: Text }
@@ -173,6 +178,7 @@ fn survey(
   task: Task,
   as_json: Bool,
   with_marks: Bool = false,
+  take earlier_hangs: Map<Text, Int> = Map(),
 ) -> Survey {
   claim if result.stopped is none {
     result.found.outputs.size == lines.size and are_answers_to(lines, task, result.found.outputs)
@@ -182,30 +188,62 @@ fn survey(
     line.at < lines.size and was_marked(lines[line.at], line.text)
   }
 
-  var done = Survey { found: Findings.new() }
+  var done = Survey { found: Findings.new(), hangs: earlier_hangs }
   if lines.is_empty() { return done }
 
   {
     var connection = Connection.open(socket)
-    if task is :check and not as_json { done.helpers = helper_names(edit connection) }
+    if task is :check and not as_json {
+      done.helpers = ask_status(edit connection).map(helper => helper.name)
+    }
+
     for at, line in lines {
       reply = reply_to(edit connection, line, task)
+      hung = who_hung(edit connection, reply)
       if as_json { done.replies.add(reply.numbered_line(at + 1)) }
       done.found.add(line, reply)
       if with_marks and marks.for_line(line, reply) is some(text) {
         done.marked.push(MarkedLine { at, text })
       }
+
+      for name in hung {
+        done.hangs.increment(name)
+        if done.hangs[name] == 3 {
+          done.stopped = Stop { line: at + 1, reason: "{name} hung on three lines" }
+          return done
+        }
+      }
     }
   } catch e {
-    done.stopped = if e is Refusal(refusal) { refusal.message } else { "{e}" }
+    reason = if e is Refusal(refusal) { refusal.message } else { "{e}" }
+    done.stopped = Stop { line: done.found.next_line(), reason }
   }
 
   done
 }
 
-fn helper_names(edit connection: Connection) -> List<Text> {
+// Returns the helpers that ran out of time on a line, if it was left unset.
+fn who_hung(edit connection: Connection, reply: Reply) -> List<Text> {
+  :set(typeset) = reply else return []
+  reasons = typeset.unavailable
+  if typeset.output is not none or not reasons.any((_, reason) => is_timeout_reason(reason)) {
+    return []
+  }
+
+  // A helper that took too long to announce itself has the same reason, but it's down for that
+  // reason, and was never sent the line.
+  ask_status(edit connection)
+    .filter(helper => {
+      reasons.get(helper.name) is some(reason)
+        and is_timeout_reason(reason)
+        and helper.reason != reason
+    })
+    .map(helper => helper.name)
+}
+
+fn ask_status(edit connection: Connection) -> List<HelperStatus> {
   match connection.ask(:status) {
-    :status(status) => status.helpers.map(helper => helper.name)
+    :status(status) => status.helpers
     :error(refusal) => fail refusal
     :set(_) | :check(_) => panic("a status request isn't answered with a passage")
   }

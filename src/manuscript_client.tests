@@ -425,7 +425,13 @@ test "a proof tells all that setting its marked lines by hand would, and names n
     }
 
     wait(5s)
-    (told, some(unset)) = run_proof(text).stderr.cut_text("no proof: ") else panic("abc is unset")
+    stderr = run_proof(text).stderr
+    if habit == "hangs" and first_line == "毒\n" and helpers != "body spare" {
+      expect stderr == expected + "whocanset: line 4: body hung on three lines\n"
+      return
+    }
+
+    (told, some(unset)) = stderr.cut_text("no proof: ") else panic("abc is unset")
     expect told == expected
     for number in unset.trim().words().list()[1..] {
       expect told.lines().any(line => line.starts_with("{number.trim_suffix(",")}:"))

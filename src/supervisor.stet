@@ -7,6 +7,7 @@ import net
 import streams
 import system
 import tasks
+import ./client_protocol
 import ./coverage { Announcement, Coverage }
 import ./helper_protocol { Reply, Request }
 import ./needs { Need }
@@ -221,9 +222,11 @@ fn HelperProcess.exchange(edit self, message: Str) -> List<u8> {
       })
     } catch e {
       if e is Fault(fault) { fail fault }
-      fail Fault {
-        reason: if tasks.is_canceled() { "took over {@timeout}" } else { "failed: {e}" },
+      if tasks.is_canceled() {
+        fail Fault { reason: client_protocol.timeout_reason(@timeout) }
       }
+
+      fail Fault { reason: "failed: {e}" }
     }
 
     copy @lines.line()
