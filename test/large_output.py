@@ -1,0 +1,75 @@
+#!/usr/bin/env python3
+"""Helpers whose output is large, under a memory limit."""
+import contextlib, os, subprocess, sys, time
+from concurrent.futures import ThreadPoolExecutor
+from harness import PROGRAM, daemon, wait_until
+
+# It announces the character that it's named for, and writes OUTLINE bytes for each use of it. If
+# there's a file NAME.hold, it renames it to NAME.held, and waits until that's gone.
+with open("outlines", "w") as file:
+    file.write(f"""#!{sys.executable}
+import json, os, sys, time
+name = sys.argv[1]
+print(json.dumps({{"characters": ["%X" % ord(name)]}}), flush=True)
+for line in sys.stdin.buffer:
+    job = json.loads(line)
+    if os.path.exists(name + ".hold"):
+        os.rename(name + ".hold", name + ".held")
+    while os.path.exists(name + ".held"):
+        time.sleep(0.02)
+    job["output"] = "x" * int(os.environ["OUTLINE"]) * len(job["spans"][0]["text"])
+    print(json.dumps(job), flush=True)
+""")
+os.chmod("outlines", 0o755)
+
+BUSY = "whocanset: the daemon is too busy\n"
+
+
+def limited(memory, helpers, outline=2000):
+    os.environ.update(STET_MEMORY=memory, OUTLINE=str(outline))
+    return daemon(*helpers, helper="./outlines")
+
+
+def run_set(text):
+    """Returns "set" if all of the output came, "waited" after a long wait, or else the message."""
+    began, unlimited = time.monotonic(), {**os.environ, "STET_MEMORY": "2G"}
+    command = [PROGRAM, "set", "--socket", "set.sock"]
+    done = subprocess.run(command, input=text.encode(), capture_output=True, env=unlimited)
+    if done.returncode == 0:
+        assert done.stdout == b"x" * int(os.environ["OUTLINE"]) * len(text) and not done.stderr
+        return "set"
+    message = done.stderr.decode()
+    return "waited" if message == BUSY and time.monotonic() - began >= 30 else message
+
+
+def together(texts):
+    with ThreadPoolExecutor(len(texts)) as clients:
+        return list(clients.map(run_set, texts))
+
+
+@contextlib.contextmanager
+def held_up(text):
+    """Keeps a passage that has 𠮷 waiting for its helper meanwhile."""
+    open("𠮷.hold", "w").close()
+    with ThreadPoolExecutor(1) as client:
+        outcome = client.submit(run_set, text)
+        wait_until(lambda: os.path.exists("𠮷.held"))
+        try:
+            yield outcome
+        finally:
+            os.remove("𠮷.held")
+
+
+passage = ("山" * 999 + "𠮷") * 10
+with limited("256M", "山𠮷"):
+    assert (outcomes := together([passage] * 4)) == ["set"] * 4, outcomes
+    assert (outcomes := set(together([passage] * 8))) <= {"set", "waited"}, outcomes
+
+    # A paragraph is set beside another, and beside one of those passages.
+    for text in "山" * 299 + "𠮷", "山" * 9_999 + "𠮷":
+        with held_up(text) as outcome:
+            assert run_set("山" * 300) == "set" and not outcome.done()
+        assert outcome.result() == "set"
+
+with limited("1G", "山𠮷"):
+    assert (outcomes := set(together([passage * 2] * 16))) <= {"set", "waited"}, outcomes
