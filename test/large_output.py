@@ -1,6 +1,6 @@
 #!/usr/bin/env python3
 """Helpers whose output is large, under a memory limit."""
-import contextlib, os, subprocess, sys, time
+import contextlib, os, random, subprocess, sys, time
 from concurrent.futures import ThreadPoolExecutor
 from harness import PROGRAM, daemon, wait_until
 
@@ -73,3 +73,28 @@ with limited("256M", "山𠮷"):
 
 with limited("1G", "山𠮷"):
     assert (outcomes := set(together([passage * 2] * 16))) <= {"set", "waited"}, outcomes
+
+# Passages take turns, whatever their sizes and however they're divided.
+HELPERS = "山𠮷川海空星月花"
+rng = random.Random(1)
+for _ in range(6):
+    helpers, outline = HELPERS[:rng.choice([2, 8])], rng.choice([300, 1000, 2048])
+    size = rng.choice([2_000_000, 6_000_000, 20_000_000]) // outline
+    texts = []
+    for _ in range(min(24, 120_000_000 // (size * outline))):
+        run = rng.choice([size // 100, size // 7, size])
+        texts.append("".join(rng.choice(helpers) * run for _ in range(size // run)))
+    with limited("256M", helpers, outline):
+        assert (outcomes := set(together(texts))) <= {"set", "waited"}, (outline, size, outcomes)
+
+with limited("256M", HELPERS):
+    # What earlier passages needed is free again, whichever helpers set them.
+    assert (outcomes := [run_set(helper * 10_000) for helper in HELPERS]) == ["set"] * 8, outcomes
+
+    # A passage that could never fit costs nobody else their reply, and blames no helper.
+    with ThreadPoolExecutor(1) as client:
+        huge = client.submit(run_set, "".join(helper * 33_000 for helper in HELPERS))
+        while not huge.done():
+            assert (outcome := run_set("山")) == "set" or outcome.startswith(BUSY[:-1]), outcome
+    assert huge.result().startswith(BUSY[:-1]), huge.result()
+    assert run_set(passage) == "set"
