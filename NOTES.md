@@ -17,6 +17,7 @@
 11. A manuscript with no problem has a proof that's identical to its ordinary output.
 12. `no helper has` is only said when every helper was considered.
 13. Every line after `no proof` has its reason on standard error, and every helper that was unavailable for a proof is named once.
+14. A passage that's set when it's sent alone gets a reply, whatever other clients send, within the limit that README.md gives.
 
 ## Other rules
 - Ruby is marked only as Aozora Bunko marks it, by `漢字《かんじ》` and `｜base《reading》`. Any other markup, such as HTML, Aozora's `［＃…］` notes or Unicode's annotation characters U+FFF9 to U+FFFB, is ordinary text, and may be divided.

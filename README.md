@@ -75,6 +75,12 @@ If every line can be set with its marks, it prints the joined output and exits w
 
 Marks don't cure bad notation, a line that's too long, a feature that the marked line needs, or characters that the helpers only have between them. A line gets no marks if a helper was unavailable for it. If any line still can't be set, nothing is printed, standard error ends with a line such as `no proof: lines 2, 3`, and it exits with 1. `--proof` needs `--manuscript`, and can't have `--json`.
 
+## Memory
+
+The daemon keeps to `STET_MEMORY`, as in `STET_MEMORY=256M`, or else to its container's or the machine's memory. Passages take turns at it, so each gets its output, or `busy` after waiting for 30 to 60 s.
+
+**That's promised for helpers that write up to 2 KB (2,048 bytes, as JSON) for each character of a passage.** The daemon can't know beforehand what a helper will write, so it makes room for that much for every passage. With 256M, paragraphs are set side by side, but a passage of over about 11,000 characters is set alone, and even short ones wait for it.
+
 ## Writing a client
 
 Send one line of JSON, of up to 1 MiB, for each request, and read one line in reply. The requests are `{"op":"status"}`, `{"op":"set","text":"𩸽だ"}` and `check`, below. With only `body` running, the reply to that `set` is:

@@ -70,7 +70,11 @@ pub fn too_long() -> Reply {
   refusal(:too_long, "a request can have at most {max_request_bytes} bytes")
 }
 
-pub fn Reply.line(self) -> Text { json.encode(self) + "\n" }
+pub fn Reply.line(self) -> Text {
+  var line = json.encode(self)
+  line.add("\n")  // `+` would copy it, and it may be very large.
+  line
+}
 
 // The reply to one of a manuscript's lines, as `--json` prints it.
 data NumberedReply is Json { reply: format.Flat<Reply>, line: Int }

@@ -11,6 +11,13 @@ import ./passage
 import ./roster { Helpers, Roster }
 import ./supervisor
 
+// The most output for a character that README.md promises room for.
+const output_per_character = 2048
+
+// A reply has the output in its pieces and again joined, and then both as JSON. One more is for the
+// room that those grow into.
+const copies_of_output = 5
+
 // Runs until SIGTERM or SIGINT. Returns false if it couldn't listen.
 pub fn serve(socket: Path, names: [Text], options: supervisor.Options) -> Bool {
   // Other clients' passages can keep restarting a helper, so planning again needs an end.
@@ -35,24 +42,28 @@ fn handle_connection(edit connection: listener.Connection, names: [Text], time_l
   loop {
     connection.mark_idle()
     line = connection.read_line(client_protocol.max_check_bytes)
-    if line.size > max_request_bytes and not is_check(line) { fail listener.EndReason.too_long }
+    if line.size > max_request_bytes and request_in(line) is not some(:check(_)) {
+      fail listener.EndReason.too_long
+    }
+
     connection.flush()  // An earlier reply shouldn't wait for this request's helpers.
     connection.reserve_memory(memory_for(line, names))
     connection.send(answer(line, time_limit).line())
   }
 }
 
-fn is_check(line: [u8]) -> Bool {
-  request = json.decode_strict<Request>(line) catch _ { return false }
-  request is :check(_)
+fn request_in(line: [u8]) -> Request? {
+  json.decode_strict<Request>(line) catch _ { return none }
 }
 
 // As measured for the worst passage, in which every other character is unsupported, and each of
-// those says what every helper lacks. Most need far less, so a request never waits for more than
-// the daemon can spare.
+// those says what every helper lacks, and with the largest output added. Most need far less, so a
+// request never waits for more than half of the limit. Nothing else is given room beside that much.
 fn memory_for(line: [u8], names: [Text]) -> Int {
   per_character = 440 + names.sum(name => 170 + 3 * name.size)
+  to_set = if request_in(line) is some(:set(order)) { order.text.char_count() } else { 0 }
   worst = line.utf8_lossy().char_count() * per_character
+    + to_set * output_per_character * copies_of_output
   if runtime.read(:memory_limit) is some(limit) { min(worst, limit / 2) } else { worst }
 }
 

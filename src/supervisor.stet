@@ -14,6 +14,7 @@ import ./needs { Need }
 import ./roster { Helpers, Outcome }
 
 const max_line_bytes = 64 << 20
+const small_line_bytes = 64 << 10
 const unasked_output = "wrote without being asked"
 const grace = 2s  // between SIGTERM and SIGKILL
 
@@ -153,7 +154,7 @@ fn HelperProcess.read_announcement(edit self) -> Coverage {
 
 // Watches the output meanwhile, so that a helper that dies while it's idle is noticed at once.
 fn HelperProcess.wait_for_job(self, announcement: Int) -> Request {
-  if @bytes_read > @lines.at { fail Fault { reason: unasked_output } }
+  if @has_read_ahead() { fail Fault { reason: unasked_output } }
 
   output = @output
   loop {
@@ -229,9 +230,20 @@ fn HelperProcess.exchange(edit self, message: Str) -> List<u8> {
       fail Fault { reason: "failed: {e}" }
     }
 
-    copy @lines.line()
+    line = copy @lines.line()
+    if line.size > small_line_bytes { @free_buffer() }
+    line
   })
 }
+
+// A reader keeps the memory for its longest line, which other passages need.
+fn HelperProcess.free_buffer(edit self) {
+  if @has_read_ahead() { return }  // Then the process is about to be stopped.
+  @lines = streams.LineReader.new_fail_fast(max_line_bytes)
+  @bytes_read = 0
+}
+
+fn HelperProcess.has_read_ahead(self) -> Bool { @bytes_read > @lines.at }
 
 // Returns how it ended, for the log.
 fn HelperProcess.stop(self) -> Text {
