@@ -38,7 +38,7 @@
 - If a helper fails, the whole passage is planned again, so a helper may be sent the same text twice.
 - A helper that declines a piece, changes its text or fails twice on one passage is passed over for all of that passage, and listed as unavailable. Failing between two of its pieces counts, unless the helper was setting another passage's.
 - A passage is given up after 10 minutes, or ten times `--timeout` if that's longer. At a shutdown, those in hand get about 30 s more.
-- Passages take turns at memory, by the most that each could need, so under a memory limit even a short one may wait behind large ones. One is refused as `busy` if it waits for 30 to 60 s, or has to wait when its client has closed its sending side. One that needs more than the daemon's whole limit has its connection closed with no reply.
+- Passages take turns at memory, by the most that each could need, so under a memory limit even a short one may wait behind large ones. One is refused as `busy` if it waits for 30 to 60 s, or has to wait when its client has closed its sending side. One that runs out of memory gets `busy` at once, even if it could never fit, and no helper is blamed.
 - A connection that's silent for a minute between requests is closed. The socket's file stays after the daemon ends, and the next one takes it over.
 - Only a line feed ends a manuscript's line, and a carriage return before it stays in the passage. The byte order mark that's skipped takes no column, and any other is a character.
 - A line is too long if its `set` request would be over 1 MiB, once it's written as JSON. A `check` request may be two bytes over, since "check" is that much longer than "set".

@@ -81,6 +81,8 @@ The daemon keeps to `STET_MEMORY`, as in `STET_MEMORY=256M`, or else to its cont
 
 **That's promised for helpers that write up to 2 KB (2,048 bytes, as JSON) for each character of a passage.** The daemon can't know beforehand what a helper will write, so it makes room for that much for every passage. With 256M, paragraphs are set side by side, but a passage of over about 11,000 characters is set alone, and even short ones wait for it.
 
+Memory can still run out, if helpers write more than that, if a hundred or so very large requests are waiting, or if a passage needs more than there is. With 256M, that's about 40 MB of output. The passage then gets `busy` at once, with the message `the daemon is too busy, or has too little memory for this passage`.
+
 ## Writing a client
 
 Send one line of JSON, of up to 1 MiB, for each request, and read one line in reply. The requests are `{"op":"status"}`, `{"op":"set","text":"𩸽だ"}` and `check`, below. With only `body` running, the reply to that `set` is:

@@ -33,7 +33,12 @@ pub fn Connection.open(socket: Path) -> Connection {
 }
 
 pub fn Connection.ask(edit self, request: Request) -> Reply {
-  @socket.add("{json.encode(request)}\n")
+  @socket.add("{json.encode(request)}\n") catch unsent {
+    // The daemon may have refused the request, and closed, before all of it had come.
+    if not (@socket.next_line(edit @lines) catch _ { false }) { fail unsent }
+    return json.decode<Reply>(@lines.line())
+  }
+
   if not @socket.next_line(edit @lines) { fail error.other("the daemon didn't reply") }
   json.decode<Reply>(@lines.line())
 }

@@ -76,6 +76,7 @@ fn answer(line: [u8], time_limit: Duration) -> Reply {
   }) catch e {
     match e {
       passage.BadNotation(bad) => client_protocol.bad_notation(bad.at, bad.problem.message)
+      dispatch.OutOfMemory(_) => out_of_memory()
       NoAnswer(_) => refusal(:gave_up, "the daemon ran out of time for this passage")
     }
   }
@@ -117,9 +118,15 @@ fn describe(name: Text, state: roster.State) -> HelperStatus {
   }
 }
 
+// The passage may have been crowded out, or may need more than there is.
+fn out_of_memory() -> Reply {
+  refusal(:busy, "the daemon is too busy, or has too little memory for this passage")
+}
+
 fn send_goodbye(socket: net.Conn, reason: listener.EndReason) {
   reply = match reason {
     :full => refusal(:busy, "the daemon is too busy")
+    :stopped(:memory) => out_of_memory()
     :too_long => client_protocol.too_long()
     :draining | :idle | :stopped(_) | :closed | :aborted => return
   }

@@ -14,7 +14,10 @@ import ./unsupported { Unsupported }
 // A piece wasn't set, so the plan that it belonged to is void.
 data Setback { helper: Text, failure: roster.Failure }
 
-// Fails only if the task is canceled or runs out of time.
+pub data OutOfMemory {}
+
+// Fails only if the task is canceled or runs out of time, or a helper's reply doesn't fit in
+// memory.
 pub fn set(passage: Passage) -> Typeset {
   // The pieces that the client gets rejoin to exactly the original text.
   claim if succeeds {
@@ -352,5 +355,6 @@ fn set_piece(offer: Offer, take spans: List<Span>) -> Text {
   match outcome {
     :set(output) => output
     :failed(failure) => fail Setback { helper: offer.name, failure }
+    :dropped => fail OutOfMemory {}
   }
 }

@@ -36,7 +36,8 @@ pub type State = ready(Offer) | absent(Absence)
 // A helper that's starting is worth waiting for. One that's down has failed repeatedly.
 pub type Absence = starting | down(reason: Text)
 
-pub type Outcome = set(output: Text) | failed(Failure)
+// A reply is dropped if the daemon has no memory for it, which is no fault of the helper's.
+pub type Outcome = set(output: Text) | failed(Failure) | dropped
 
 pub type Failure =
   | declined(reason: Text)  // The helper is well, but didn't set this faithfully.

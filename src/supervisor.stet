@@ -4,6 +4,7 @@ import cli
 import exec
 import json
 import net
+import runtime
 import streams
 import system
 import tasks
@@ -142,7 +143,7 @@ fn HelperProcess.read_announcement(edit self) -> Coverage {
     }
   }
 
-  line = @exchange("")
+  line = @exchange("") else fail Fault { reason: "announced more than there was memory for" }
   announcement = json.decode<Announcement>(line) catch e {
     fail Fault { reason: "made a bad announcement: {e}" }
   }
@@ -196,7 +197,7 @@ fn HelperProcess.set(edit self, request: Request) -> Outcome {
     }
   }
 
-  line = @exchange("{json.encode(request)}\n")
+  line = @exchange("{json.encode(request)}\n") else return :dropped
 
   // Plain `decode` would put U+FFFD in place of half a surrogate pair.
   reply = json.decode_strict<Reply>(line, ignores_unknown_names: true) catch e {
@@ -211,13 +212,18 @@ fn HelperProcess.set(edit self, request: Request) -> Outcome {
   }
 }
 
-// Sends the message, if there is one, and reads one line.
-fn HelperProcess.exchange(edit self, message: Str) -> List<u8> {
+// Sends the message, if there is one, and reads one line. Returns none if the line had to be
+// skipped for lack of memory.
+fn HelperProcess.exchange(edit self, message: Str) -> List<u8>? {
   tasks.limit_waits(@timeout, () => {
+    var size: Size = 0, fits = true
     _ = {
       if not message.is_empty() { @input.add(message) }
       @lines.next(() => {
-        chunk = @output.next() else fail Fault { reason: "ended" }
+        var chunk = @output.next() else fail Fault { reason: "ended" }
+        size += chunk.size
+        fits = fits and has_room_for(size)
+        if not fits { chunk.remove_range(0, chunk.find_or_end('\n')) }
         @bytes_read += chunk.size
         chunk
       })
@@ -230,10 +236,16 @@ fn HelperProcess.exchange(edit self, message: Str) -> List<u8> {
       fail Fault { reason: "failed: {e}" }
     }
 
-    line = copy @lines.line()
-    if line.size > small_line_bytes { @free_buffer() }
+    line: List<u8>? = if fits { copy @lines.line() } else { none }
+    if size > small_line_bytes { @free_buffer() }
     line
   })
+}
+
+// Whether a line of this size could be copied. The runtime holds only connections to the memory
+// limit, so several large replies at once could otherwise end the whole daemon.
+fn has_room_for(size: Size) -> Bool {
+  size <= small_line_bytes or runtime.reserve(size, is_lasting: false) is not none
 }
 
 // A reader keeps the memory for its longest line, which other passages need.
