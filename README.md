@@ -81,7 +81,7 @@ The daemon keeps to `STET_MEMORY`, as in `STET_MEMORY=256M`, or else to its cont
 
 **That's promised for helpers that write up to 2 KB (2,048 bytes, as JSON) for each character of a passage.** The daemon can't know beforehand what a helper will write, so it makes room for that much for every passage. With 256M, paragraphs are set side by side, but a passage of over about 11,000 characters is set alone, and even short ones wait for it.
 
-Memory can still run out, if helpers write more than that, if a hundred or so very large requests are waiting, or if a passage needs more than there is. With 256M, that's about 40 MB of output. The passage then gets `busy` at once, with the message `the daemon is too busy, or has too little memory for this passage`.
+Memory can still run out, if helpers write more than that, if the requests that are waiting fill it, or if a passage needs more than there is, as one with over about 40 MB of output does with 256M. The passage then gets `busy` at once, with the message `the daemon is too busy, or has too little memory for this passage`.
 
 ## Writing a client
 
@@ -100,7 +100,7 @@ Send one line of JSON, of up to 1 MiB, for each request, and read one line in re
 
 A request that fails gets `{"type":"error","code":…,"message":…}`, where the code is `bad_request`, `bad_notation`, `too_long`, `busy` or `gave_up`. A `bad_notation` error also has `at`, its byte.
 
-Keep your sending side open until you've read your last reply. A client that closes it early gets `busy` if its request has to wait for memory.
+Keep your sending side open until you've read your last reply. A client that closes it early gets `busy` if its request has to wait for memory. Read each reply as it comes, too: while memory is short, a client that reads none of a large reply for 2 s is disconnected.
 
 ## Writing a helper
 
@@ -121,7 +121,7 @@ A helper that ends, writes anything else or takes longer than `--timeout` (30s) 
 
 | Proved | Where the proof stops, and tests take over |
 |-|-|
-| **Rejoining.** The pieces of a reply rejoin to exactly the passage. | Reading the request's JSON, and writing the reply's. |
+| **Rejoining.** The pieces of a reply rejoin to exactly the passage. | Reading the request's JSON, and writing the reply's. Also plain `set` skipping a byte order mark. |
 | **Markers and ruby.** A passage that's accepted is never cut before a variant marker, inside ruby, between ruby and its base, or inside a base that a ｜ marks. Ruby with no ｜ takes in the whole run of kanji before it. | Every passage is checked for lone markers and doubtful notation. That nothing else is refused is only tested. So is which characters are kanji, that ruby with no ｜ takes in nothing else, and keeping accents, Western words and dashes together. |
 | **What's sent.** A helper is sent just its piece's characters, in order and with the notation taken off, and each ruby on its own base. | Writing the request to the helper. |
 | **No look-alikes.** A piece only goes to a helper that announced every character of its text and its ruby, apart from line feeds, carriage returns and tabs. Where a marker follows a character, the helper announced that very variant. | Reading the announcement's JSON. |
@@ -131,16 +131,16 @@ A helper that ends, writes anything else or takes longer than `--timeout` (30s) 
 | **Who's available.** Only helpers that are ready are considered. One that's ready is only passed over if it was blamed for failing on that passage. | That the right helper is blamed, how often a piece is tried again, and the reason that's given. |
 | **Output.** Each piece has the output that its helper gave for it. The reply has `output` just when every piece was set, and it's theirs, joined in order. | |
 | **What's unsupported.** Only what no available helper can set is left out. `unsupported` lists just those pieces, in order, each with its text and its byte. | `missing`, as below, and `lacks`. |
-| **Helpers' replies.** One is accepted just when it has the right id, an output, no error, and the very text and ruby that were sent. | Reading the reply's JSON. The daemon can't see into the output, so it trusts the helper to have drawn what it says. No test covers that. |
+| **Helpers' replies.** One that has been read is accepted just when it has the right id, an output, no error, and the very text and ruby that were sent. | Reading the reply's JSON, and skipping one that doesn't fit in memory. The daemon can't see into the output, so it trusts the helper to have drawn what it says. No test covers that. |
 | **Restarts.** A restarted helper is given nothing until it has announced again. Only its new announcement counts, and it gets no work that was planned for the old one. | Noticing that a process has ended, hung or written without being asked. |
 | **Checks.** A `check` request gives no helper any work, and its reply has no output. For the same available helpers, it has the same pieces, helpers and unsupported places as `set`'s. The `check` command never sends a `set`. | That `missing` and `lacks` are the same too, and turning a place into a line, a column and words. |
-| **A manuscript's output.** A manuscript is cut just after each line feed, and loses nothing but a byte order mark at its start. Without `--json` or `--proof`, `set --manuscript` prints only if every line has output. It then prints, once and in order, the output of a `set` request for each line alone. | That a manuscript with no problem is printed at all, and `--json`. |
+| **A manuscript's output.** A manuscript is cut just after each line feed, and loses nothing but a byte order mark at its start. Without `--json` or `--proof`, `set --manuscript` prints only if every line has output. It then prints, once and in order, the output of a `set` request for each line alone. | That a manuscript with no problem is printed at all, stopping for a helper that hangs, and `--json`. |
 | **Marks.** Each character or variant that the daemon calls missing for a line becomes one 〓, in text and in ruby, and nothing else changes. A variant is kept whole or is one mark. A line gets no marks if it had no problem, or if a helper was unavailable for it. | What's called missing, as below, and that a line which should get marks does get them. Each marked line is checked before it's sent, to see that its ruby hasn't moved and its text reads back the same. |
 | **A proof's output.** It's printed only if every line has output. It then has, once and in order, the output of a `set` request for each line alone, as it was written or with its marks. So with no problem, it has only the lines as they were written. | That a proof is printed at all, and what goes to standard error. |
 | **Counts.** Adding a line to the order list counts each use of a character or variant that's called missing once, in text and ruby, and nothing else. | What's called missing, as below. Also which lines are added, the lists of lines, and sorting and printing the entries. |
 
 Marks and counts go by the `missing` in the daemon's replies. Working out what no helper has is proved, but giving each character or variant its own name, such as `U+845B U+E0100`, and passing those names on, are only tested. So it isn't proved from end to end that only characters which nobody has are marked or ordered.
 
-Keeping the list of ready helpers, seeing a passage through and running a helper are each proved on their own. That they work together is only tested, and so is everything else, including sockets, signals and the rest of the commands.
+Keeping the list of ready helpers, seeing a passage through and running a helper are each proved on their own. That they work together is only tested, and so is everything else, including sockets, signals, taking turns at memory and the rest of the commands.
 
 The tests in src/ run the daemon on a simulated machine, with helpers that misbehave, and compare the reading of ruby with a model on thousands of short passages. Those in test/ use real processes, signals and a memory limit, and compare the replies for random passages with a model that tries every route. They also compare both commands, on random manuscripts, with setting each line alone, and proofs with a model that puts in the marks.
