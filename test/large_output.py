@@ -5,7 +5,8 @@ from concurrent.futures import ThreadPoolExecutor
 from harness import PROGRAM, daemon, wait_until
 
 # It announces the character that it's named for, and writes OUTLINE bytes for each use of it. If
-# there's a file NAME.hold, it renames it to NAME.held, and waits until that's gone.
+# there's a file NAME.hold, it renames it to NAME.held, and waits until that's gone. If there's a
+# file NAME.cut, it leaves its line unfinished, and then removes the file.
 with open("outlines", "w") as file:
     file.write(f"""#!{sys.executable}
 import json, os, sys, time
@@ -18,7 +19,10 @@ for line in sys.stdin.buffer:
     while os.path.exists(name + ".held"):
         time.sleep(0.02)
     job["output"] = "x" * int(os.environ["OUTLINE"]) * len(job["spans"][0]["text"])
-    print(json.dumps(job), flush=True)
+    is_cut = os.path.exists(name + ".cut")
+    print(json.dumps(job), end="" if is_cut else "\\n", flush=True)
+    if is_cut:
+        os.remove(name + ".cut")
 """)
 os.chmod("outlines", 0o755)
 
@@ -98,3 +102,17 @@ with limited("256M", HELPERS):
             assert (outcome := run_set("山")) == "set" or outcome.startswith(BUSY[:-1]), outcome
     assert huge.result().startswith(BUSY[:-1]), huge.result()
     assert run_set(passage) == "set"
+
+# Nor do its other helpers' replies, which come after it has been refused.
+with limited("256M", HELPERS):
+    late = HELPERS[2:]
+    for helper in late:
+        open(helper + ".hold", "w").close()
+    assert run_set("".join(helper * 33_000 for helper in HELPERS)).startswith(BUSY[:-1])
+    wait_until(lambda: all(os.path.exists(helper + ".held") for helper in late))
+    with held_up("山" * 9_999 + "𠮷") as outcome:
+        for helper in late:
+            open(helper + ".cut", "w").close()
+            os.remove(helper + ".held")
+        wait_until(lambda: not any(os.path.exists(helper + ".cut") for helper in late))
+    assert outcome.result() == "set", outcome.result()
