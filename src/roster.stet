@@ -22,6 +22,7 @@ pub shared port Helpers = Roster {
   submit,
   has_job,
   next_job,
+  is_wanted,
   finish,
   outcome,
   forget,
@@ -199,6 +200,9 @@ pub fn Roster.next_job(edit self, announcement: Int) -> Request? {
   :waiting(spans) = replace(edit job.stage, :running) else panic("the job was waiting")
   Request { id: job.id, spans }
 }
+
+// Whether the job's connection still waits for it.
+pub fn Roster.is_wanted(self, id: Int) -> Bool { @jobs.any(job => job.id == id) }
 
 pub fn Roster.finish(edit self, id: Int, take outcome: Outcome) {
   claim @jobs

@@ -197,7 +197,7 @@ fn HelperProcess.set(edit self, request: Request) -> Outcome {
     }
   }
 
-  line = @exchange("{json.encode(request)}\n") else return :dropped
+  line = @exchange("{json.encode(request)}\n", request.id) else return :dropped
 
   // Plain `decode` would put U+FFFD in place of half a surrogate pair.
   reply = json.decode_strict<Reply>(line, ignores_unknown_names: true) catch e {
@@ -212,18 +212,18 @@ fn HelperProcess.set(edit self, request: Request) -> Outcome {
   }
 }
 
-// Sends the message, if there is one, and reads one line. Returns none if the line had to be
-// skipped for lack of memory.
-fn HelperProcess.exchange(edit self, message: Str) -> List<u8>? {
+// Sends the message, if there is one, and reads one line. Returns none if the line was skipped to
+// save memory.
+fn HelperProcess.exchange(edit self, message: Str, job: Int? = none) -> List<u8>? {
   tasks.limit_waits(@timeout, () => {
-    var size: Size = 0, fits = true
+    var size: Size = 0, is_kept = true
     _ = {
       if not message.is_empty() { @input.add(message) }
       @lines.next(() => {
         var chunk = @output.next() else fail Fault { reason: "ended" }
         size += chunk.size
-        fits = fits and has_room_for(size)
-        if not fits { chunk.remove_range(0, chunk.find_or_end('\n')) }
+        is_kept = is_kept and may_keep_line(size, job)
+        if not is_kept { chunk.remove_range(0, chunk.find_or_end('\n')) }
         @bytes_read += chunk.size
         chunk
       })
@@ -236,16 +236,19 @@ fn HelperProcess.exchange(edit self, message: Str) -> List<u8>? {
       fail Fault { reason: "failed: {e}" }
     }
 
-    line: List<u8>? = if fits { copy @lines.line() } else { none }
+    line: List<u8>? = if is_kept { copy @lines.line() } else { none }
     if size > small_line_bytes { @free_buffer() }
     line
   })
 }
 
-// Whether a line of this size could be copied. The runtime holds only connections to the memory
-// limit, so several large replies at once could otherwise end the whole daemon.
-fn has_room_for(size: Size) -> Bool {
-  size <= small_line_bytes or runtime.reserve(size, is_lasting: false) is not none
+// The runtime holds only connections to the memory limit, so large lines could crowd them out, or
+// end the whole daemon. One is only kept if there's room to copy it, and its job still has a
+// passage, whose turn at memory covers it.
+fn may_keep_line(size: Size, job: Int?) -> Bool {
+  if size <= small_line_bytes { return true }
+  if job is some(id) and not Helpers.is_wanted(id) { return false }
+  runtime.reserve(size, is_lasting: false) is not none
 }
 
 // A reader keeps the memory for its longest line, which other passages need.
