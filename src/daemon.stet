@@ -47,8 +47,25 @@ fn handle_connection(edit connection: listener.Connection, names: [Text], time_l
     }
 
     connection.flush()  // An earlier reply shouldn't wait for this request's helpers.
-    connection.reserve_memory(memory_for(line, names))
+    wait_for_memory(edit connection, memory_for(line, names))
     connection.send(answer(line, time_limit).line())
+  }
+}
+
+// On an overloaded machine, the listener may take a pause for a deadlock, and give up after a
+// second or so in place of its usual 30. It only gives up sooner if the client has closed its
+// sending side.
+fn wait_for_memory(edit connection: listener.Connection, bytes: Int) {
+  began = Clock.monotonic()
+  loop {
+    tried_at = Clock.monotonic()
+    connection.reserve_memory(bytes) catch :full {
+      now = Clock.monotonic()
+      if now - tried_at >= 500ms and now - began < 29s { continue }
+      fail listener.EndReason.full
+    }
+
+    return
   }
 }
 
