@@ -1,8 +1,5 @@
 # Notes
 
-## Open questions
-- **Has a helper hung on a line if it ran out of time on its first try, and crashed or declined on its second?** Here it hasn't. A line counts toward the three by the reason in the daemon's reply, which is the last one, so a crash and then a hang does count. Counting both would need more in the replies.
-
 ## Rules that always hold
 1. A character is never separated from its variant marker or its ruby.
 2. A character is never replaced by a look-alike. A helper is only given what it announced, exactly, and whatever nobody can set is listed.
@@ -44,7 +41,7 @@
 - A line is too long if its `set` request would be over 1 MiB, once it's written as JSON. A `check` request may be two bytes over, since "check" is that much longer than "set".
 - A manuscript is read to its end before any line is sent, so one that isn't UTF-8 gives no helper any work. An empty one needs no daemon.
 - When `busy`, `gave_up` or a lost daemon ends a manuscript, the problems or the replies up to there are still printed, but not where to proofread. `--json` changes nothing on standard error.
-- A line that a helper hung on counts toward the three if any of it is left unset, even a character that nobody has. A helper that's down for taking too long to announce itself hasn't hung on a line. It's told apart by the daemon's status just after the reply.
+- A line counts toward the three by the helper's last failure on it, so a crash and then a hang counts, and a hang and then a crash doesn't. It counts if any of it is left unset, even a character that nobody has. A helper that's down for taking too long to announce itself hasn't hung on a line. It's told apart by the daemon's status just after the reply.
 - A helper that was unavailable for several lines is named with its first reason.
 - A helper that's only starting costs the order list, even for a line that another helper takes whole. So a `check` just after the daemon starts may have to be run again.
 - The first helper, whose lines aren't listed for proofreading, is the first that the operator named, even if it's down or sets nothing.
