@@ -567,10 +567,7 @@ test "no helper stalls more than three of a book's unset lines, and nothing else
   book: Book,
 ) {
   set_time_limit(120s)
-  habits = [
-    ("body.habit", "hangs on any of 毒城".bytes),
-    ("names.habit", "hangs on any of 𠮷".bytes),
-  ]
+  habits = [("body.habit", "hangs on 毒城".bytes), ("names.habit", "hangs on 𠮷".bytes)]
   with_daemon("body names", habits, _ => {
     result = run_set(book.map(line => line.text).join("\n"))
     for count in 1..=book.size {

@@ -39,20 +39,20 @@ fn fake_helper() -> u8 {
   0
 }
 
+// Only a piece that has one of these brings out a habit, unless the habit names its own, as
+// "hangs on 城𠮷" does.
+const usual_triggers = "毒〓"
+
 fn answer_requests(name: Str, habit: Str, fonts: Str) {
+  (reaction, own_triggers) = habit.cut_text(" on ")
+  triggers = (own_triggers else usual_triggers).char_list()
   io.each_stdin_line(line => {
     helper_protocol.Request { id, spans } = json.decode<helper_protocol.Request>(line)
     io.print_error("{fonts} fonts were sent {spans.map(drawn).join("")}")
     var reply = helper_protocol.Reply { id, spans, output: "[{name} {spans.map(drawn).join("")}]" }
 
-    fatal = habit.strip_prefix("hangs on any of ") else ""
-    if fatal.char_list().any(c => spans.any(span => span.text.contains("{c}"))) {
-      _ = tasks.sleep(forever)
-    }
-
-    // Only a piece that has 毒 or a proof's mark in it brings out these habits.
-    if spans.any(span => span.text.contains("毒") or span.text.contains("〓")) {
-      match habit {
+    if triggers.any(trigger => spans.any(span => span.text.contains("{trigger}"))) {
+      match reaction {
         "crashes" => fail NoAnswer {}
         "babbles" => io.write_stdout("Segmentation fault\n")
         "forgets its output" => reply.output = none
