@@ -49,6 +49,29 @@ test "an empty manuscript prints nothing" {
   })
 }
 
+test "an empty manuscript needs no daemon" {
+  command = each(
+    "set --manuscript",
+    "set --manuscript --json",
+    "set --manuscript --proof",
+    "check",
+    "check --json",
+  )
+  empty = each("", "\u{FEFF}")
+  stage.without_daemon(() => {
+    expect run_command("{command} --socket set.sock", input: empty) == CommandResult {}
+  })
+}
+
+test "any other manuscript needs one, even if its only line is too long to send" {
+  command = each("set --manuscript", "set --manuscript --proof", "check", "check --json")
+  stage.without_daemon(() => {
+    result = run_command("{command} --socket set.sock", input: "x".repeat(1 << 20))
+    expect result.exit_code == 3 and result.stdout == ""
+    expect result.stderr.starts_with("whocanset: line 1: ") and result.stderr.lines().size == 1
+  })
+}
+
 test "a helper that declines a line spoils only that line" {
   with_daemon("body names", [("body.habit", "refuses")], _ => {
     expect run_check("山\n毒\n川\n") == CommandResult {}
@@ -225,6 +248,21 @@ test "nor is there if the helper was only unavailable for another line" {
   })
 }
 
+test "a check with no problem still says why there's no order list, with or without --json" {
+  with_daemon("body names", [("names.habit", "announces zz")], _ => {
+    stderr = """
+      names was unavailable: announced a bad entry: "zz"
+      there's no order list, since an unavailable helper may have what's missing
+
+      """
+    reply = `{"type":"check","line":1,"pieces":[{"text":"山\n","helper":"body"}],"unsupported":[],`
+      + `"unavailable":{"names":"announced a bad entry: \"zz\""}}`
+    expect run_check("山\n") == CommandResult { stderr }
+    expect run_command("check --json --socket set.sock", input: "山\n")
+      == CommandResult { stdout: reply + "\n", stderr }
+  })
+}
+
 test "--json has one reply for each line, with its number" {
   with_daemon("body names", _ => {
     checked = run_command("check --json --socket set.sock", input: "山\n川《》")
@@ -336,6 +374,21 @@ test "a helper has to have the mark" {
     expect run_proof("あ\nあ𩸽\n") == CommandResult {
       exit_code: 1,
       stderr: lacks_hokke("2:2") + "2: with marks: no helper has U+3013\nno proof: line 2\n",
+    }
+  })
+}
+
+test "a line that marks don't change isn't tried again" {
+  with_daemon("names", _ => {
+    expect run_proof("〓\nあ\n𩸽\n") == CommandResult {
+      exit_code: 1,
+      stderr: """
+        1:1: can't set "〓": no helper has U+3013
+        3:1: can't set "𩸽": no helper has U+29E3D
+        3: with marks: no helper has U+3013
+        no proof: lines 1, 3
+
+        """,
     }
   })
 }
@@ -547,6 +600,26 @@ test "a proof's marked lines count toward the three" {
         whocanset: line 3: body hung on three lines
 
         """,
+    }
+  })
+}
+
+test "a line doesn't count if the helper hung on its first try, and crashed on its second" {
+  with_daemon("--timeout 1s body", [("body.habit", "hangs, then crashes")], _ => {
+    expect run_set("毒\n".repeat(4)) == CommandResult {
+      exit_code: 1,
+      stderr: "body was unavailable: ended\n" + left_unset([1, 2, 3, 4]),
+    }
+  })
+}
+
+test "a line counts if the helper crashed on its first try, and hung on its second" {
+  with_daemon("--timeout 1s body", [("body.habit", "crashes, then hangs")], _ => {
+    expect run_set("毒\n".repeat(4)) == CommandResult {
+      exit_code: 3,
+      stderr: "body was unavailable: took over 1s\n"
+        + left_unset([1, 2, 3])
+        + "whocanset: line 3: body hung on three lines\n",
     }
   })
 }

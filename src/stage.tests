@@ -16,13 +16,14 @@ import ./samples
 // from NAME.fonts.
 fn fake_helper() -> u8 {
   [name] = Env.args() else panic("a helper is given its name")
-  habit = io.read_text("{name}.habit") catch io.Error { reason: :missing, .. } { "" }
+  habit = next_habit("{name}.habit")
   fonts = io.read_text("{name}.fonts") catch io.Error { reason: :missing, .. } { "{name}" }
   match habit {
     "exits" => return 3
     "mute" => _ = tasks.sleep(forever)
     "loads slowly" => _ = tasks.sleep(5s)
     "announces backward" => io.write_stdout(`{"characters":["3042","3096-3042"]}` + "\n")
+    "announces zz" => io.write_stdout(`{"characters":["zz"]}` + "\n")
     "prints a banner" => io.write_stdout("Typesetter 1.0\n")
     else => {}
   }
@@ -37,6 +38,14 @@ fn fake_helper() -> u8 {
   lifetime = if habit == "dies idle" { 20s } else { forever }
   tasks.limit_waits(lifetime, () => answer_requests(name, habit, fonts))
   0
+}
+
+// With two habits, as in "hangs, then crashes", the helper changes between them at each start.
+fn next_habit(file: Path) -> Text {
+  habits = io.read_text(file) catch io.Error { reason: :missing, .. } { "" }
+  (first, some(second)) = habits.cut_text(", then ") else return habits
+  io.save(file, "{second}, then {first}")
+  first
 }
 
 // Only a piece that has one of these brings out a habit, unless the habit names its own, as
@@ -57,6 +66,9 @@ fn answer_requests(name: Str, habit: Str, fonts: Str) {
         "babbles" => io.write_stdout("Segmentation fault\n")
         "forgets its output" => reply.output = none
         "hangs" => _ = tasks.sleep(forever)
+        "overflows" => return io.write_stdout(
+          json.encode(helper_protocol.Reply { ..reply, output: "x".repeat(100_000) }) + "\ndone\n"
+        )
         "miscounts" => reply.id += 1
         "refuses" => reply.error = "no thanks"
         "substitutes" => reply.spans = [Span { text: "毐" }]
@@ -78,7 +90,8 @@ fn drawn(span: Span) -> Text {
   if span.ruby is some(ruby) { "({span.text}:{ruby})" } else { span.text }
 }
 
-// Starts the daemon with these helpers, and gives them a second before the scene begins.
+// Starts the daemon with these helpers, and any options before them, and gives them a second before
+// the scene begins.
 pub fn with_daemon(helpers: Str, files: [(Str, [u8])] = [], scene: fn(HostProcess)) {
   scenarios.run(
     main.main,
@@ -92,6 +105,8 @@ pub fn with_daemon(helpers: Str, files: [(Str, [u8])] = [], scene: fn(HostProces
     },
   )
 }
+
+pub fn without_daemon(scene: fn()) { scenarios.run(main.main, autostart: false, () => scene()) }
 
 // Sends the lines on a new connection, and returns a reply for each.
 pub fn talk(lines: [Str]) -> List<Text> {

@@ -1,4 +1,4 @@
-import server/scenarios { becomes_true, wait, write_file }
+import server/scenarios { CommandResult, run_command, wait, write_file }
 import ./stage { states, with_daemon }
 
 with scenarios
@@ -62,5 +62,14 @@ test "whatever follows a helper's line is noticed before the helper is sent anyt
     expect stage.typeset("山").output == "[body 山]" and stage.typeset("川").output == "[body 川]"
     expect daemon.stderr().contains("helper body: wrote without being asked")
     expect daemon.stderr().count("fonts were sent") == 2
+  })
+}
+
+test "a large reply is used, and a line that follows it in the same write is still noticed" {
+  with_daemon("body", [("body.habit", "overflows")], daemon => {
+    expect run_command("set --manuscript --socket set.sock", input: "毒\n山\n")
+      == CommandResult { stdout: "x".repeat(100_000) + "[body 山\n]" }
+    expect daemon.stderr().contains("helper body: wrote without being asked")
+    expect daemon.stderr().count("helper body: ready") == 2
   })
 }
