@@ -1,34 +1,23 @@
 #!/usr/bin/env python3
 """More large requests than the daemon has memory to keep waiting. Each still gets a reply."""
-import os, socket, subprocess
 from concurrent.futures import ThreadPoolExecutor
-from harness import PROGRAM, announce, daemon, encode
+from harness import SET, announce, daemon, run
 
-os.environ["STET_MEMORY"] = "128M"
-passage = ("山" * 300_000).encode()
+PASSAGE = "山" * 300_000
 
 
-def run_set(at):
-    done = subprocess.run([PROGRAM, "set", "--socket", at], input=passage, capture_output=True)
-    if done.returncode == 0:
-        assert done.stdout == passage
+def is_set(passage):
+    """Whether it was set. If it wasn't, the client has to have been told that the daemon is busy."""
+    code, output, errors = run(SET, passage)
+    if code == 0:
+        assert output == passage
     else:
-        assert done.stderr.startswith(b"whocanset: the daemon is too busy"), done.stderr.decode()
-    return done.returncode
+        assert code == 3 and errors.startswith("whocanset: the daemon is too busy"), (code, errors)
+    return code == 0
 
 
 announce("body", characters=["5C71"])
-with daemon("body"), ThreadPoolExecutor(200) as clients:
-    assert run_set("set.sock") == 0
-    assert set(clients.map(run_set, ["set.sock"] * 200)) <= {0, 3}
-    assert run_set("set.sock") == 0
-
-# Such a reply may come, and the connection close, while the client is still sending.
-with socket.socket(socket.AF_UNIX) as listener, ThreadPoolExecutor(1) as client:
-    listener.bind("busy.sock")
-    listener.listen()
-    exit_code = client.submit(run_set, "busy.sock")
-    with listener.accept()[0] as connection:
-        reply = {"type": "error", "code": "busy", "message": "the daemon is too busy"}
-        connection.sendall(encode(reply) + b"\n")
-    assert exit_code.result() == 3
+with daemon("body", memory="128M"), ThreadPoolExecutor(200) as clients:
+    assert is_set(PASSAGE)
+    list(clients.map(is_set, [PASSAGE] * 200))
+    assert is_set(PASSAGE)

@@ -1,8 +1,10 @@
-"""What the scripts share: a real daemon, and a client for it."""
+"""What the scripts share: a real daemon, and two ways to ask it, by a command or on its socket."""
 import contextlib, json, os, socket, subprocess, sys, time
 
 PROGRAM = os.environ["PROGRAM"]
 MAX_REQUEST = 1 << 20
+SET, CHECK = ["set"], ["check"]
+MANUSCRIPT, PROOF = ["set", "--manuscript"], ["set", "--manuscript", "--proof"]
 
 # A helper that shares no code with the daemon. It announces NAME.json, and leaves a child of its
 # own behind, as a wrapper script might. If its name says so, it normalizes text, or ends as soon
@@ -40,19 +42,32 @@ def wait_until(condition):
         time.sleep(0.02)
 
 
+def write_program(name, source):
+    with open(name, "w") as file:
+        file.write(source)
+    os.chmod(name, 0o755)
+
+
 @contextlib.contextmanager
-def daemon(*arguments, helper="./helper"):
-    with open("helper", "w") as file:
-        file.write(HELPER)
-    os.chmod("helper", 0o755)
+def daemon(*arguments, helper="./helper", memory=None):
+    """Runs a daemon whose helpers are all ready. `memory` is its limit, which no client shares."""
+    write_program("helper", HELPER)
+    environment = {**os.environ, "STET_MEMORY": memory} if memory else None
     command = [PROGRAM, "serve", "--socket", "set.sock", "--run", helper, *arguments]
-    with subprocess.Popen(command, stdout=subprocess.PIPE) as process:
+    with subprocess.Popen(command, stdout=subprocess.PIPE, env=environment) as process:
         try:
             assert process.stdout.readline().startswith(b"listening")
             wait_until(lambda: all(helper["state"] == "ready" for helper in status()))
             yield process
         finally:
             process.kill()
+
+
+def run(command, text):
+    """Runs a client on the text, and returns its exit code, standard output and standard error."""
+    arguments = [PROGRAM, *command, "--socket", "set.sock"]
+    done = subprocess.run(arguments, input=text.encode(), capture_output=True, timeout=300)
+    return done.returncode, done.stdout.decode(), done.stderr.decode()
 
 
 def encode(request):

@@ -1,14 +1,13 @@
 #!/usr/bin/env python3
 """Helpers whose output is large, under a memory limit."""
-import contextlib, os, random, subprocess, sys, time
+import contextlib, os, random, sys, time
 from concurrent.futures import ThreadPoolExecutor
-from harness import PROGRAM, daemon, wait_until
+from harness import SET, daemon, run, wait_until, write_program
 
 # It announces the character that it's named for, and writes OUTLINE bytes for each use of it. If
 # there's a file NAME.hold, it renames it to NAME.held, and waits until that's gone. If there's a
 # file NAME.cut, it leaves its line unfinished, and then removes the file.
-with open("outlines", "w") as file:
-    file.write(f"""#!{sys.executable}
+write_program("outlines", f"""#!{sys.executable}
 import json, os, sys, time
 name = sys.argv[1]
 print(json.dumps({{"characters": ["%X" % ord(name)]}}), flush=True)
@@ -24,25 +23,22 @@ for line in sys.stdin.buffer:
     if is_cut:
         os.remove(name + ".cut")
 """)
-os.chmod("outlines", 0o755)
 
 BUSY = "whocanset: the daemon is too busy\n"
 
 
 def limited(memory, helpers, outline=2000):
-    os.environ.update(STET_MEMORY=memory, OUTLINE=str(outline))
-    return daemon(*helpers, helper="./outlines")
+    os.environ.update(OUTLINE=str(outline))
+    return daemon(*helpers, helper="./outlines", memory=memory)
 
 
 def run_set(text):
     """Returns "set" if all of the output came, "waited" after a long wait, or else the message."""
-    began, unlimited = time.monotonic(), {**os.environ, "STET_MEMORY": "2G"}
-    command = [PROGRAM, "set", "--socket", "set.sock"]
-    done = subprocess.run(command, input=text.encode(), capture_output=True, env=unlimited)
-    if done.returncode == 0:
-        assert done.stdout == b"x" * int(os.environ["OUTLINE"]) * len(text) and not done.stderr
+    began = time.monotonic()
+    code, output, message = run(SET, text)
+    if code == 0:
+        assert output == "x" * int(os.environ["OUTLINE"]) * len(text) and not message
         return "set"
-    message = done.stderr.decode()
     return "waited" if message == BUSY and time.monotonic() - began >= 30 else message
 
 
@@ -86,8 +82,8 @@ for _ in range(6):
     size = rng.choice([2_000_000, 6_000_000, 20_000_000]) // outline
     texts = []
     for _ in range(min(24, 120_000_000 // (size * outline))):
-        run = rng.choice([size // 100, size // 7, size])
-        texts.append("".join(rng.choice(helpers) * run for _ in range(size // run)))
+        run_size = rng.choice([size // 100, size // 7, size])
+        texts.append("".join(rng.choice(helpers) * run_size for _ in range(size // run_size)))
     with limited("256M", helpers, outline):
         assert (outcomes := set(together(texts))) <= {"set", "waited"}, (outline, size, outcomes)
 

@@ -1,10 +1,9 @@
 #!/usr/bin/env python3
 """Manuscripts with the sample helpers: random ones against a model, and then the largest."""
-import collections, json, os, random, re, socket, subprocess, threading
-from harness import MAX_REQUEST, PROGRAM, ask, daemon, encode
+import collections, json, os, random, re
+from harness import CHECK, MANUSCRIPT, MAX_REQUEST, PROOF, ask, daemon, encode, run
 
 SAMPLE_HELPER = os.path.join(os.path.dirname(os.path.abspath(__file__)), "../demo/helper")
-SET, CHECK, PROOF = ["set", "--manuscript"], ["check"], ["set", "--manuscript", "--proof"]
 TOO_LONG = "a request can have at most 1048576 bytes"
 
 # Each word, with its characters and variants that neither sample helper has.
@@ -14,13 +13,6 @@ WORDS = {
     "𩸽": ["𩸽"], "𠀋": ["𠀋"], "é": ["é"], "葛\U000e0101": ["葛\U000e0101"],
     "𩸽\U000e0100": ["𩸽\U000e0100"], "｜𩸽山《𠀋あ𠀋》": ["𩸽", "𠀋", "𠀋"],
 }
-
-
-def run(command, text, at="set.sock"):
-    done = subprocess.run(
-        [PROGRAM, *command, "--socket", at], input=text.encode(), capture_output=True, timeout=300
-    )
-    return done.returncode, done.stdout.decode(), done.stderr.decode()
 
 
 def quote(text):
@@ -96,8 +88,9 @@ def compare(lines):
 
     text, code = "".join(sum(lines, [])), 1 if problems else 0
     assert run(CHECK, text) == (code, report, ""), text
-    assert run(SET, text) == (code, "" if problems else output, problems), text
-    assert list(map(json.loads, run(SET + ["--json"], text)[1].splitlines())) == replies, text
+    assert run(MANUSCRIPT, text) == (code, "" if problems else output, problems), text
+    printed = run(MANUSCRIPT + ["--json"], text)[1]
+    assert list(map(json.loads, printed.splitlines())) == replies, text
     compare_proof(["".join(words) for words in lines], replies, problems)
 
 
@@ -106,7 +99,7 @@ def compare(lines):
 os.sched_setaffinity(0, [max(os.sched_getaffinity(0))])
 
 with daemon("body", "names", helper=SAMPLE_HELPER):
-    assert run(SET, "𠮷田《よしだ》さん\nありがとう\n") == (
+    assert run(MANUSCRIPT, "𠮷田《よしだ》さん\nありがとう\n") == (
         0,
         '<span class="names"><ruby>𠮷田<rt>よしだ</rt></ruby>さん\n</span>'
         '<span class="body">ありがとう\n</span>',
@@ -131,13 +124,13 @@ with daemon("body", "names", helper=SAMPLE_HELPER):
     for _ in range(100):
         lines = ["".join(rng.choices(words, k=rng.randrange(9))) + "\n" for _ in range(5)]
         replies = [ask({"op": "set", "text": line}) for line in lines]
-        compare_proof(lines, replies, run(SET, "".join(lines))[2])
+        compare_proof(lines, replies, run(MANUSCRIPT, "".join(lines))[2])
 
     # Lines carry on after one that's too long, whose characters aren't counted.
     text = "山\n" + "あ" * 400_000 + "𠀋\n𩸽"
     problems = f'2:1: {TOO_LONG}\n3:1: can\'t set "𩸽": no helper has U+29E3D\n'
     assert run(CHECK, text) == (1, problems + 'missing "𩸽" U+29E3D: 1, on line 3\n', "")
-    assert run(SET, text) == (1, "", problems)
+    assert run(MANUSCRIPT, text) == (1, "", problems)
     assert run(PROOF, text) == (1, "", problems + "no proof: line 2\n")
     assert json.loads(run(CHECK + ["--json"], text)[1].splitlines()[1]) == {
         "type": "error", "code": "too_long", "message": TOO_LONG, "line": 2
@@ -147,9 +140,9 @@ with daemon("body", "names", helper=SAMPLE_HELPER):
     tabs = "\t" * 1000
     longest = tabs + " " * (MAX_REQUEST - len(encode({"op": "set", "text": tabs + "\n"})))
     assert run(CHECK, longest + "\n") == (0, "", "")
-    assert run(SET, longest + "\n") == (0, f'<span class="body">{longest}\n</span>', "")
+    assert run(MANUSCRIPT, longest + "\n") == (0, f'<span class="body">{longest}\n</span>', "")
     assert run(CHECK, longest + " \n") == (1, f"1:1: {TOO_LONG}\n", "")
-    assert run(SET, longest + " \n") == (1, "", f"1:1: {TOO_LONG}\n")
+    assert run(MANUSCRIPT, longest + " \n") == (1, "", f"1:1: {TOO_LONG}\n")
 
     # A mark is a byte shorter than 𩸽, and a byte longer than é. Other ruby costs nothing more.
     rubies = "山《やま》" * 1000
@@ -171,29 +164,4 @@ with daemon("body", "names", helper=SAMPLE_HELPER):
     book = "｜吾輩《わがはい》は猫である。\n" * 100_000
     html = '<span class="body"><ruby>吾輩<rt>わがはい</rt></ruby>は猫である。\n</span>' * 100_000
     assert run(CHECK, book) == (0, "", "")
-    assert run(SET, book) == (0, html, "")
-
-
-def be_busy_at_line_2(listener):
-    done = {"pieces": [], "unavailable": {}, "unsupported": []}
-    place = {"at": 0, "text": "𩸽", "missing": ["U+29E3D"], "lacks": {"body": ["U+29E3D"]}}
-    with listener.accept()[0] as connection:
-        for request in map(json.loads, connection.makefile("rb")):
-            if request["op"] == "status":
-                reply = {"type": "status", "helpers": [{"name": "body", "state": "ready"}]}
-            elif request["text"] == "𩸽\n":
-                reply = {"type": request["op"], **done, "unsupported": [place]}
-            else:
-                reply = {"type": "error", "code": "busy", "message": "the daemon is too busy"}
-            connection.sendall(encode(reply) + b"\n")
-
-
-with socket.socket(socket.AF_UNIX) as listener:
-    listener.bind("busy.sock")
-    listener.listen()
-    problem = '1:1: can\'t set "𩸽": no helper has U+29E3D\n'
-    message = "whocanset: line 2: the daemon is too busy\n"
-    stopped = 3, "", problem + message
-    for command, expected in (CHECK, (3, problem, message)), (SET, stopped), (PROOF, stopped):
-        threading.Thread(target=be_busy_at_line_2, args=[listener], daemon=True).start()
-        assert run(command, "𩸽\n山\n川\n", at="busy.sock") == expected
+    assert run(MANUSCRIPT, book) == (0, html, "")

@@ -1,10 +1,7 @@
 #!/usr/bin/env python3
 """Large passages under a memory limit, as in a container."""
-import os
 from concurrent.futures import ThreadPoolExecutor
 from harness import announce, daemon, helpers_for
-
-os.environ["STET_MEMORY"] = "256M"
 
 
 def helpers(count, name_size=9):
@@ -22,11 +19,11 @@ for count, name_size, word, times in [
     (16, 9, "｜𩸽あいうえお《ほっけ》", 5_000),
 ]:
     names = helpers(count, name_size)
-    with daemon(*names), ThreadPoolExecutor(4) as clients:
+    with daemon(*names, memory="256M"), ThreadPoolExecutor(4) as clients:
         for route in clients.map(helpers_for, [f"{word} " * times] * 4):
             assert route == [None, names[0]] * times
 
 # A passage that fits isn't refused because a worse one of its size wouldn't.
 for names in helpers(1), helpers(16):
-    with daemon(*names):
+    with daemon(*names, memory="256M"):
         assert helpers_for("山川" * 170_000) == names[:1]
