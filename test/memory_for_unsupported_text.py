@@ -1,5 +1,5 @@
 #!/usr/bin/env python3
-"""Large passages under a memory limit, as in a container."""
+"""Replies that are large because they list much unsupported text, under a memory limit."""
 from concurrent.futures import ThreadPoolExecutor
 from harness import announce, daemon, helpers_for
 
