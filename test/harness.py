@@ -7,8 +7,8 @@ SET, CHECK = ["set"], ["check"]
 MANUSCRIPT, PROOF = ["set", "--manuscript"], ["set", "--manuscript", "--proof"]
 
 # A helper that shares no code with the daemon. It announces NAME.json, and leaves a child of its
-# own behind, as a wrapper script might. If its name says so, it normalizes text, or ends as soon
-# as it has replied.
+# own behind, as a wrapper script might. If its name says so, it normalizes text, answers 毒
+# with 65 MiB, or ends as soon as it has replied.
 HELPER = f"""#!{sys.executable}
 import json, os, subprocess, sys, unicodedata
 name = sys.argv[1]
@@ -23,6 +23,8 @@ for line in sys.stdin.buffer:
         "(%(text)s:%(ruby)s)" % span if "ruby" in span else span["text"]
         for span in request["spans"]
     )
+    if name == "flooding" and "毒" in request["output"]:
+        request["output"] = "x" * (65 << 20)
     print(json.dumps(request), flush=True)
     if name == "brief":
         os.close(1)
@@ -74,12 +76,23 @@ def encode(request):
     return json.dumps(request, ensure_ascii=False, separators=(",", ":")).encode()
 
 
-def ask(request):
+@contextlib.contextmanager
+def sent(*lines):
+    """A new connection, on which those lines have been sent."""
     with socket.socket(socket.AF_UNIX) as connection:
         connection.connect("set.sock")
         connection.settimeout(120)
-        connection.sendall(encode(request) + b"\n")
-        return json.loads(connection.makefile("rb").readline())
+        connection.sendall(b"\n".join(lines) + b"\n")
+        yield connection
+
+
+def reply_on(connection):
+    return json.loads(connection.makefile("rb").readline())
+
+
+def ask(request):
+    with sent(encode(request)) as connection:
+        return reply_on(connection)
 
 
 def status():

@@ -1,8 +1,8 @@
 #!/usr/bin/env python3
 """Helpers whose output is large, and the turns that their passages take at memory."""
-import contextlib, os, pathlib, random, sys, time
+import contextlib, os, pathlib, random, select, socket, sys, time
 from concurrent.futures import ThreadPoolExecutor
-from harness import SET, daemon, run, wait_until, write_program
+from harness import SET, daemon, encode, reply_on, run, sent, wait_until, write_program
 
 # A helper that writes many bytes for each character, as one that draws outlines might. It announces
 # the character that it's named for. If there's a file NAME.hold, it renames it to NAME.held, and
@@ -91,6 +91,23 @@ def a_paragraph_is_set_beside_another_or_beside_a_large_passage():
         assert outcome.result() == "set"
 
 
+def a_paragraph_waits_for_a_passage_that_is_set_alone_unless_its_client_stops_sending():
+    request = encode({"op": "set", "text": PARAGRAPH})
+    with contextlib.ExitStack() as connections:
+        with held_up("山" * 20_000 + "𠮷") as outcome:
+            with sent(request) as impatient:
+                impatient.shutdown(socket.SHUT_WR)
+                impatient.settimeout(15)  # Half of the usual wait.
+                busy = {"type": "error", "code": "busy", "message": "the daemon is too busy"}
+                assert reply_on(impatient) == busy
+
+            patient = connections.enter_context(sent(request))
+            answered, _, _ = select.select([patient], [], [], 1)
+            assert not answered
+        assert outcome.result() == "set"
+        assert reply_on(patient)["output"] == "x" * OUTLINE_BYTES * len(PARAGRAPH)
+
+
 def larger_passages_take_turns_under_a_larger_limit():
     assert (outcomes := outcomes_together([LARGE * 2] * 16)) <= TOOK_ITS_TURN, outcomes
 
@@ -140,6 +157,7 @@ def replies_that_come_after_their_passage_was_refused_crowd_nobody_out():
 with outlines_daemon("山𠮷", "256M"):
     passages_that_fit_alone_take_turns()
     a_paragraph_is_set_beside_another_or_beside_a_large_passage()
+    a_paragraph_waits_for_a_passage_that_is_set_alone_unless_its_client_stops_sending()
 
 with outlines_daemon("山𠮷", "1G"):
     larger_passages_take_turns_under_a_larger_limit()

@@ -1,7 +1,8 @@
 #!/usr/bin/env python3
 """Real processes, signals and sockets."""
 import json, os, signal, socket, stat
-from harness import announce, daemon, encode, helpers_for, status, typeset, wait_until
+from harness import MANUSCRIPT, MAX_REQUEST, announce, daemon, encode, helpers_for, run, sent
+from harness import status, typeset, wait_until
 
 
 def pids(name):
@@ -32,11 +33,16 @@ with daemon("body", "names") as process:
     assert helpers_for("𠮷田𩸽") == [None, "body", "names"]
 
     # A client that has closed its sending side still gets its reply.
-    with socket.socket(socket.AF_UNIX) as connection:
-        connection.connect("set.sock")
-        connection.sendall(encode({"op": "set", "text": "山"}) + b"\n")
+    with sent(encode({"op": "set", "text": "山"})) as connection:
         connection.shutdown(socket.SHUT_WR)
         assert json.loads(connection.makefile("rb").read())["output"] == "山"
+
+    # The connection carries on after a bad request, unless it's too long.
+    for excess, answers in (0, ["bad_request", "status"]), (1, ["too_long"]), (2, ["too_long"]):
+        with sent(b"x" * (MAX_REQUEST + excess), encode({"op": "status"})) as connection:
+            connection.shutdown(socket.SHUT_WR)
+            replies = map(json.loads, connection.makefile("rb"))
+            assert [reply.get("code", reply["type"]) for reply in replies] == answers
 
     # Nothing outlives a daemon that's killed.
     process.kill()
@@ -65,3 +71,12 @@ with daemon("--timeout", "5s", "normalizing", "names") as process:
 announce("brief", characters=["4E00-9FFF"])
 with daemon("brief", "names"):
     assert list(typeset("山" * 300_000 + "𠮷川")["unavailable"]) == ["brief"]
+
+# A reply that's over the limit for a helper's line spoils only its own passage.
+announce("flooding", characters=["4E00-9FFF"])
+with daemon("flooding"):
+    code, output, errors = run(MANUSCRIPT, "毒\n山\n山\n")
+    unavailable, problem = errors.splitlines()
+    assert (code, output) == (1, "")
+    assert unavailable.startswith("flooding was unavailable: failed: "), unavailable
+    assert problem == '1:1: can\'t set "毒\\n": no helper is available', problem
