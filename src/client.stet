@@ -43,6 +43,15 @@ pub fn Connection.ask(edit self, request: Request) -> Reply {
   json.decode<Reply>(@lines.line())
 }
 
+// Returns the daemon's helpers, in the operator's order.
+pub fn Connection.ask_for_helpers(edit self) -> List<HelperStatus> {
+  match @ask(:status) {
+    :status(status) => status.helpers
+    :error(refusal) => fail refusal
+    :set(_) | :check(_) => panic("a status request isn't answered with a passage")
+  }
+}
+
 fn show(reply: Reply, as_json: Bool) -> u8 {
   io.write_stdout(if as_json { reply.line() } else { plain(reply) })
   match reply {

@@ -6,8 +6,9 @@ import io
 import json
 import system
 import ./client { Connection }
-import ./client_protocol { HelperStatus, Order, Refusal, Reply, Request, is_timeout_reason }
+import ./client_protocol { Order, Refusal, Reply, Request }
 import ./findings { Findings }
+import ./hangs { Hangs, who_hung }
 import ./manuscript
 import ./marks
 
@@ -159,7 +160,7 @@ data Survey {
   replies: Text = "",             // for --json
   helpers: List<Text> = [],       // in the operator's order, for where to proofread
   marked: List<MarkedLine> = [],  // for --proof
-  hangs: Map<Text, Int>,          // how many lines were left unset after each helper hung on them
+  hangs: Hangs,
   stopped: Stop? = none,
 }
 
@@ -178,7 +179,7 @@ fn survey(
   task: Task,
   as_json: Bool,
   with_marks: Bool = false,
-  take earlier_hangs: Map<Text, Int> = Map(),
+  take earlier_hangs: Hangs = Hangs.new(),
 ) -> Survey {
   claim if result.stopped is none {
     result.found.outputs.size == lines.size and are_answers_to(lines, task, result.found.outputs)
@@ -194,7 +195,7 @@ fn survey(
   {
     var connection = Connection.open(socket)
     if task is :check and not as_json {
-      done.helpers = ask_status(edit connection).map(helper => helper.name)
+      done.helpers = connection.ask_for_helpers().map(helper => helper.name)
     }
 
     for at, line in lines {
@@ -206,12 +207,9 @@ fn survey(
         done.marked.push(MarkedLine { at, text })
       }
 
-      for name in hung {
-        done.hangs.increment(name)
-        if done.hangs[name] == 3 {
-          done.stopped = Stop { line: at + 1, reason: "{name} hung on three lines" }
-          return done
-        }
+      if done.hangs.add_line(hung) is some(reason) {
+        done.stopped = Stop { line: at + 1, reason }
+        return done
       }
     }
   } catch e {
@@ -220,33 +218,6 @@ fn survey(
   }
 
   done
-}
-
-// Returns the helpers that ran out of time on a line, if it was left unset.
-fn who_hung(edit connection: Connection, reply: Reply) -> List<Text> {
-  :set(typeset) = reply else return []
-  reasons = typeset.unavailable
-  if typeset.output is not none or not reasons.any((_, reason) => is_timeout_reason(reason)) {
-    return []
-  }
-
-  // A helper that took too long to announce itself has the same reason, but it's down for that
-  // reason, and was never sent the line.
-  ask_status(edit connection)
-    .filter(helper => {
-      reasons.get(helper.name) is some(reason)
-        and is_timeout_reason(reason)
-        and helper.reason != reason
-    })
-    .map(helper => helper.name)
-}
-
-fn ask_status(edit connection: Connection) -> List<HelperStatus> {
-  match connection.ask(:status) {
-    :status(status) => status.helpers
-    :error(refusal) => fail refusal
-    :set(_) | :check(_) => panic("a status request isn't answered with a passage")
-  }
 }
 
 // A line that's too long to set isn't sent, since the daemon would close the connection.
