@@ -1,7 +1,7 @@
 // What the replies to a manuscript's lines add up to.
 import json
 import ./client_protocol { Refusal, Reply, Typeset }
-import ./manuscript { LineList }
+import ./manuscript { Line, LineList }
 import ./order_list { OrderList }
 import ./passage
 
@@ -24,10 +24,8 @@ pub type Findings {
 
 pub fn Findings.new() -> Findings { Findings {} }
 
-pub fn Findings.next_line(self) -> Int { @outputs.size + 1 }
-
 // Takes the reply to the next line. Fails with a refusal that isn't the line's own fault.
-pub fn Findings.add(edit self, line: Str, reply: Reply) {
+pub fn Findings.add(edit self, line: Line, reply: Reply) {
   claim if succeeds { @outputs == old @outputs + [output_of(reply)] }
 
   match reply {
@@ -37,42 +35,43 @@ pub fn Findings.add(edit self, line: Str, reply: Reply) {
   }
 }
 
-fn Findings.add_typeset(edit self, line: Str, typeset: Typeset) {
+fn Findings.add_typeset(edit self, line: Line, typeset: Typeset) {
   for name, reason in typeset.unavailable { _ = @unavailable.get_or_insert(name, reason) }
 
-  number = @next_line()
   for piece in typeset.pieces {
     if piece.helper is some(name) {
-      @lines_by_helper.get_or_insert(name, LineList.new()).add(number)
+      @lines_by_helper.get_or_insert(name, LineList.new()).add(line.number)
     }
   }
 
   var column = 1, counted: Size = 0
   for place in typeset.unsupported {
-    column += line[counted..place.at].char_count()
+    column += line.text[counted..place.at].char_count()
     counted = place.at
     reason = place.reason(typeset.unavailable)
-    @problems.push(Problem { line: number, column, text: place.text, reason })
+    @problems.push(Problem { line: line.number, column, text: place.text, reason })
     @missing.extend(place.missing)
   }
 
   @outputs.push(typeset.output)
 }
 
-fn Findings.add_refusal(edit self, line: Str, refusal: Refusal) {
+fn Findings.add_refusal(edit self, line: Line, refusal: Refusal) {
   at = match refusal.code {
     :bad_notation => refusal.at else fail refusal
     :too_long => 0
     :bad_request | :busy | :gave_up => fail refusal
   }
 
-  column = line[..at].char_count() + 1
-  @problems.push(Problem { line: @next_line(), column, reason: refusal.without_byte() })
-  @refused_lines.add(@next_line())
+  column = line.text[..at].char_count() + 1
+  @problems.push(Problem { line: line.number, column, reason: refusal.without_byte() })
+  @refused_lines.add(line.number)
   @outputs.push(none)
 }
 
-pub fn Findings.replace_output(edit self, at: Size, take output: Text?) { @outputs[at] = output }
+pub fn Findings.replace_output(edit self, number: Int, take output: Text?) {
+  @outputs[number - 1] = output
+}
 
 pub fn Findings.lines_without_output(self) -> LineList {
   claim every number: Int {
@@ -101,16 +100,17 @@ pub fn Findings.joined_output(self) -> Text? {
 
 // Returns none if any helper was unavailable, since it may have what the others lack. A reply only
 // names what's missing once for each place, so the lines are read again to count it.
-pub fn Findings.order_list(self, lines: [Str]) -> List<Text>? {
+pub fn Findings.order_list(self, lines: [Line]) -> List<Text>? {
   claim (result is none) == not @unavailable.is_empty()
 
   if not @unavailable.is_empty() { return none }
   if @missing.is_empty() { return [] }
 
   var list = OrderList.new(@missing)
-  for at, line in lines {
-    if @refused_lines.has(at + 1) { continue }
-    list.add_line(at + 1, passage.parse(line) catch _ { panic("the daemon could read this line") })
+  for line in lines {
+    if @refused_lines.has(line.number) { continue }
+    parsed = passage.parse(line.text) catch _ { panic("the daemon could read this line") }
+    list.add_line(line.number, parsed)
   }
 
   list.entries()

@@ -9,7 +9,7 @@ import ./client { Connection }
 import ./client_protocol { Order, Refusal, Reply, Request }
 import ./findings { Findings }
 import ./hangs { Hangs, who_hung }
-import ./manuscript
+import ./manuscript { Line }
 import ./marks
 
 // Has each line of standard input set, and returns the exit code.
@@ -52,12 +52,12 @@ pub fn set_proof(socket: Path) -> u8 {
     last manuscript.lines returned lines
       and last with_outputs(_, marked, _) returned found
       and (every line in marked {
-        line.at < lines.size and was_marked(lines[line.at], line.text)
+        1 <= line.number <= lines.size and was_marked(lines[line.number - 1].text, line.text)
       })
       and found.outputs.size == lines.size
       and (every at, output in found.outputs {
         output is some(text)
-          and (was_answered(lines[at], :set, text) or was_set_with_marks(marked, at, text))
+          and (was_answered(lines[at].text, :set, text) or was_set_with_marks(marked, at, text))
       })
       and printed == found.outputs.flat_map(output => (output else "").bytes)
   }
@@ -76,12 +76,10 @@ pub fn set_proof(socket: Path) -> u8 {
   if first.stopped is some(stop) { return give_up(stop.line, stop.reason) }
 
   // The marked lines go last, so that nothing they do to a helper can change what was reported.
-  marked_lines = first.marked.map(line => line.text[..])
+  marked_lines = first.marked.map(line => Line { number: line.number, text: line.text })
   second = survey(socket, marked_lines, :set, as_json: false, earlier_hangs: first.hangs)
   warn_of_marked_lines(first, second.found)
-  if second.stopped is some(stop) {
-    return give_up(first.number_of_marked(stop.line), stop.reason)
-  }
+  if second.stopped is some(stop) { return give_up(stop.line, stop.reason) }
 
   found = with_outputs(first.found, first.marked, second.found.outputs)
   output = found.joined_output() else {
@@ -100,18 +98,19 @@ fn warn_of_marked_lines(first: Survey, with_marks: Findings) {
   }
 
   for problem in with_marks.problems {
-    io.print_error("{first.number_of_marked(problem.line)}: with marks: {problem.reason}")
+    io.print_error("{problem.line}: with marks: {problem.reason}")
   }
 }
 
 // Gives each marked line the output for its marked form.
 fn with_outputs(take found: Findings, marked: [MarkedLine], outputs: [Text?]) -> Findings {
   claim result.outputs.size == found.outputs.size and every at, output in result.outputs {
-    output == found.outputs[at] or any i, line in marked { line.at == at and output == outputs[i] }
+    output == found.outputs[at]
+      or any i, line in marked { line.number == at + 1 and output == outputs[i] }
   }
 
   var filled = found
-  for i, line in marked { filled.replace_output(line.at, outputs[i]) }
+  for i, line in marked { filled.replace_output(line.number, outputs[i]) }
   filled
 }
 
@@ -167,15 +166,12 @@ data Survey {
 // The line at which a survey was cut short.
 data Stop { line: Int, reason: Text }
 
-// A line with its marks, and its position among the lines.
-data MarkedLine { at: Size, text: Text }
-
-// Turns a line's number among the marked lines into its number in the manuscript.
-fn Survey.number_of_marked(self, line: Int) -> Int { @marked[line - 1].at + 1 }
+// A line with its marks, and its number in the manuscript.
+data MarkedLine { number: Int, text: Text }
 
 fn survey(
   socket: Path,
-  lines: [Str],
+  lines: [Line],
   task: Task,
   as_json: Bool,
   with_marks: Bool = false,
@@ -186,7 +182,7 @@ fn survey(
   }
 
   claim every line in result.marked {
-    line.at < lines.size and was_marked(lines[line.at], line.text)
+    1 <= line.number <= lines.size and was_marked(lines[line.number - 1].text, line.text)
   }
 
   var done = Survey { found: Findings.new(), hangs: earlier_hangs }
@@ -198,23 +194,23 @@ fn survey(
       done.helpers = connection.ask_for_helpers().map(helper => helper.name)
     }
 
-    for at, line in lines {
-      reply = reply_to(edit connection, line, task)
+    for line in lines {
+      reply = reply_to(edit connection, line.text, task)
       hung = who_hung(edit connection, reply)
-      if as_json { done.replies.add(reply.numbered_line(at + 1)) }
+      if as_json { done.replies.add(reply.numbered_line(line.number)) }
       done.found.add(line, reply)
-      if with_marks and marks.for_line(line, reply) is some(text) {
-        done.marked.push(MarkedLine { at, text })
+      if with_marks and marks.for_line(line.text, reply) is some(text) {
+        done.marked.push(MarkedLine { number: line.number, text })
       }
 
       if done.hangs.add_line(hung) is some(reason) {
-        done.stopped = Stop { line: at + 1, reason }
+        done.stopped = Stop { line: line.number, reason }
         return done
       }
     }
   } catch e {
     reason = if e is Refusal(refusal) { refusal.message } else { "{e}" }
-    done.stopped = Stop { line: done.found.next_line(), reason }
+    done.stopped = Stop { line: lines[done.found.outputs.size].number, reason }
   }
 
   done
@@ -237,9 +233,9 @@ fn reply_to(edit connection: Connection, line: Str, task: Task) -> Reply {
 }
 
 // Whether each output that there is came from its own line's request.
-spec fn are_answers_to(lines: [Str], task: Task, outputs: [Text?]) -> Bool {
+spec fn are_answers_to(lines: [Line], task: Task, outputs: [Text?]) -> Bool {
   outputs.size <= lines.size and every at, output in outputs {
-    if output is some(text) { was_answered(lines[at], task, text) }
+    if output is some(text) { was_answered(lines[at].text, task, text) }
   }
 }
 
@@ -253,7 +249,9 @@ spec fn was_answered(line: Str, task: Task, output: Text) -> Bool {
 }
 
 spec fn was_set_with_marks(marked: [MarkedLine], at: Int, output: Text) -> Bool {
-  any line in marked { line.at == at and was_answered(line.text, :set, output) }
+  any line in marked {
+    line.number == at + 1 and was_answered(line.text, :set, output)
+  }
 }
 
 // Whether a line's marks came from the reply to that very line.

@@ -625,16 +625,16 @@ test "a line counts if the helper crashed on its first try, and hung on its seco
 }
 
 // For a body that hangs on 毒 and 城, and a names that hangs on 𠮷.
-table Line    | text: Str | is_set: Bool | against_body: Int | against_names: Int {
-  ordinary    | "山"      | true         | 0                 | 0
-  taken_over  | "城"      | true         | 0                 | 0
-  unsupported | "𩸽"      | false        | 0                 | 0
-  hangs_body  | "毒"      | false        | 1                 | 0
-  hangs_names | "𠮷"      | false        | 0                 | 1
-  hangs_both  | "毒𠮷"    | false        | 1                 | 1
+table BookLine | text: Str | is_set: Bool | against_body: Int | against_names: Int {
+  ordinary     | "山"      | true         | 0                 | 0
+  taken_over   | "城"      | true         | 0                 | 0
+  unsupported  | "𩸽"      | false        | 0                 | 0
+  hangs_body   | "毒"      | false        | 1                 | 0
+  hangs_names  | "𠮷"      | false        | 0                 | 1
+  hangs_both   | "毒𠮷"    | false        | 1                 | 1
 }
 
-type Book = List<Line> where it.size <= 10
+type Book = List<BookLine> where it.size <= 10
 
 test "no helper stalls more than three of a book's unset lines, and nothing else stops it" (
   book: Book,
