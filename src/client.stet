@@ -47,7 +47,7 @@ pub fn Connection.ask(edit self, request: Request) -> Reply {
 pub fn Connection.ask_for_helpers(edit self) -> List<HelperStatus> {
   match @ask(:status) {
     :status(status) => status.helpers
-    :error(refusal) => fail refusal
+    :error(refusal) => fail error.other(system.unquoted_line(refusal.message))
     :set(_) | :check(_) => panic("a status request isn't answered with a passage")
   }
 }
@@ -85,15 +85,11 @@ fn describe_helper(helper: HelperStatus) -> Text {
 }
 
 fn warn(typeset: Typeset) {
-  warn_of_unavailable(typeset.unavailable)
+  for name, reason in typeset.unavailable { warn_of_helper(name, reason) }
   for place in typeset.unsupported {
     reason = place.reason(typeset.unavailable)
     io.print_error("can't set {json.quote(place.text)} at byte {place.at}: {reason}")
   }
-}
-
-pub fn warn_of_unavailable(reasons: Map<Text, Text>) {
-  for name, reason in reasons { warn_of_helper(name, reason) }
 }
 
 pub fn warn_of_helper(name: Str, reason: Str) { io.print_error("{name} was unavailable: {reason}") }

@@ -1,7 +1,7 @@
-// What the replies to a manuscript's lines add up to.
+// The problems that the replies to a manuscript's lines add up to.
 import json
 import ./client_protocol { Refusal, Reply, Typeset }
-import ./manuscript { Line, LineList }
+import ./manuscript { Line }
 import ./order_list { OrderList }
 import ./passage
 
@@ -14,20 +14,16 @@ pub fn Problem.describe(self) -> Text {
 }
 
 pub type Findings {
-  pub readonly outputs: List<Text?> = [],  // one for each line so far
   pub readonly problems: List<Problem> = [],
   pub readonly unavailable: Map<Text, Text> = Map(),  // each helper's first reason
-  lines_by_helper: Map<Text, LineList> = Map(),
   missing: Set<Text> = Set(),
   refused_lines: Set<Int> = Set(),
 }
 
 pub fn Findings.new() -> Findings { Findings {} }
 
-// Takes the reply to the next line. Fails with a refusal that isn't the line's own fault.
+// Fails with a refusal that isn't the line's own fault.
 pub fn Findings.add(edit self, line: Line, reply: Reply) {
-  claim if succeeds { @outputs == old @outputs + [output_of(reply)] }
-
   match reply {
     :set(typeset) | :check(typeset) => @add_typeset(line, typeset)
     :error(refusal) => @add_refusal(line, refusal)
@@ -38,12 +34,6 @@ pub fn Findings.add(edit self, line: Line, reply: Reply) {
 fn Findings.add_typeset(edit self, line: Line, typeset: Typeset) {
   for name, reason in typeset.unavailable { _ = @unavailable.get_or_insert(name, reason) }
 
-  for piece in typeset.pieces {
-    if piece.helper is some(name) {
-      @lines_by_helper.get_or_insert(name, LineList.new()).add(line.number)
-    }
-  }
-
   var column = 1, counted: Size = 0
   for place in typeset.unsupported {
     column += line.text[counted..place.at].char_count()
@@ -52,8 +42,6 @@ fn Findings.add_typeset(edit self, line: Line, typeset: Typeset) {
     @problems.push(Problem { line: line.number, column, text: place.text, reason })
     @missing.extend(place.missing)
   }
-
-  @outputs.push(typeset.output)
 }
 
 fn Findings.add_refusal(edit self, line: Line, refusal: Refusal) {
@@ -66,36 +54,6 @@ fn Findings.add_refusal(edit self, line: Line, refusal: Refusal) {
   column = line.text[..at].char_count() + 1
   @problems.push(Problem { line: line.number, column, reason: refusal.without_byte() })
   @refused_lines.add(line.number)
-  @outputs.push(none)
-}
-
-pub fn Findings.replace_output(edit self, number: Int, take output: Text?) {
-  @outputs[number - 1] = output
-}
-
-pub fn Findings.lines_without_output(self) -> LineList {
-  claim every number: Int {
-    result.numbers.has(number) == (1 <= number <= @outputs.size and @outputs[number - 1] is none)
-  }
-
-  var lines = LineList.new()
-  for at, output in @outputs {
-    if output is none { lines.add(at + 1) }
-  }
-
-  lines
-}
-
-// Returns the lines' outputs, joined, if every line has one.
-pub fn Findings.joined_output(self) -> Text? {
-  claim (result is not none) == every output in @outputs { output is not none }
-  claim if result is some(text) {
-    text.bytes == @outputs.flat_map(output => (output else "").bytes)
-  }
-
-  var joined = ""
-  for output in @outputs { joined.add(try output) }
-  joined
 }
 
 // Returns none if any helper was unavailable, since it may have what the others lack. A reply only
@@ -114,20 +72,4 @@ pub fn Findings.order_list(self, lines: [Line]) -> List<Text>? {
   }
 
   list.entries()
-}
-
-// Says which lines each helper after the first has a part in. `helpers` is in the operator's order.
-pub fn Findings.where_to_proofread(self, helpers: [Text]) -> List<Text> {
-  var entries = List<Text>()
-  for at, name in helpers {
-    if at > 0 and @lines_by_helper.get(name) is some(lines) {
-      entries.push("{name}: {lines.describe()}")
-    }
-  }
-
-  entries
-}
-
-pub spec fn output_of(reply: Reply) -> Text? {
-  if reply is :set(typeset) | :check(typeset) { typeset.output } else { none }
 }

@@ -71,9 +71,11 @@ fn run_command_line(command: Command) -> u8 {
       cli.report(cli.invalid("whocanset", "--proof needs --manuscript, and can't have --json"))
     }
     :set(ask) if ask.proof => manuscript_client.set_proof(ask.socket.path())
-    :set(ask) if ask.manuscript => manuscript_client.set(ask.socket.path(), ask.json)
+    :set(ask) if ask.manuscript and ask.json => manuscript_client.set_as_json(ask.socket.path())
+    :set(ask) if ask.manuscript => manuscript_client.set(ask.socket.path())
     :set(ask) => client.set(ask.socket.path(), ask.json)
-    :check(ask) => manuscript_client.check(ask.socket.path(), ask.json)
+    :check(ask) if ask.json => manuscript_client.check_as_json(ask.socket.path())
+    :check(ask) => manuscript_client.check(ask.socket.path())
     :status(ask) => client.status(ask.socket.path(), ask.json)
     :sample_helper(name, announcement) => {
       sample_helper.run(name, announcement.path())
