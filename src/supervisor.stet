@@ -4,18 +4,15 @@ import cli
 import exec
 import json
 import net
-import runtime
-import streams
 import system
 import tasks
 import ./client_protocol
 import ./coverage { Announcement, Coverage }
+import ./helper_output { HelperOutput }
 import ./helper_protocol { Reply, Request }
 import ./needs { Need }
 import ./roster { Helpers, Outcome }
 
-const max_line_bytes = 64 << 20
-const small_line_bytes = 64 << 10
 const unasked_output = "wrote without being asked"
 const grace = 2s  // between SIGTERM and SIGKILL
 
@@ -103,14 +100,7 @@ fn run_once(
   }
 }
 
-type HelperProcess {
-  child: exec.Child,
-  input: net.ConnId,
-  output: net.ConnId,
-  lines: streams.LineReader,
-  bytes_read: Size = 0,  // including any that `lines` has read ahead
-  timeout: Duration,
-}
+type HelperProcess { child: exec.Child, input: net.ConnId, output: HelperOutput, timeout: Duration }
 
 fn HelperProcess.start(name: Str, options: Options) -> HelperProcess {
   setup = exec.Start {
@@ -132,8 +122,7 @@ fn HelperProcess.start(name: Str, options: Options) -> HelperProcess {
 
   input = Exec.stream(child, :input) else panic("the input is a pipe")
   output = Exec.stream(child, :output) else panic("the output is a pipe")
-  lines = streams.LineReader.new_fail_fast(max_line_bytes)
-  HelperProcess { child, input, output, lines, timeout: options.timeout }
+  HelperProcess { child, input, output: HelperOutput.new(output), timeout: options.timeout }
 }
 
 fn HelperProcess.read_announcement(edit self) -> Coverage {
@@ -143,7 +132,8 @@ fn HelperProcess.read_announcement(edit self) -> Coverage {
     }
   }
 
-  line = @exchange("") else fail Fault { reason: "announced more than there was memory for" }
+  received = in_time(@timeout, () => @output.read_line(is_wanted: () => true))
+  line = received else fail Fault { reason: "announced more than there was memory for" }
   announcement = json.decode<Announcement>(line) catch e {
     fail Fault { reason: "made a bad announcement: {e}" }
   }
@@ -155,9 +145,9 @@ fn HelperProcess.read_announcement(edit self) -> Coverage {
 
 // Watches the output meanwhile, so that a helper that dies while it's idle is noticed at once.
 fn HelperProcess.wait_for_job(self, announcement: Int) -> Request {
-  if @has_read_ahead() { fail Fault { reason: unasked_output } }
+  if @output.has_read_ahead() { fail Fault { reason: unasked_output } }
 
-  output = @output
+  output = @output.stream
   loop {
     var unasked = List<u8>()
     (heard, _) = tasks.race(
@@ -197,7 +187,7 @@ fn HelperProcess.set(edit self, request: Request) -> Outcome {
     }
   }
 
-  line = @exchange("{json.encode(request)}\n", request.id) else return :dropped
+  line = @exchange(request) else return :dropped
 
   // Plain `decode` would put U+FFFD in place of half a surrogate pair.
   reply = json.decode_strict<Reply>(line, ignores_unknown_names: true) catch e {
@@ -212,53 +202,28 @@ fn HelperProcess.set(edit self, request: Request) -> Outcome {
   }
 }
 
-// Sends the message, if there is one, and reads one line. Returns none if the line was skipped to
-// save memory.
-fn HelperProcess.exchange(edit self, message: Str, job: Int? = none) -> List<u8>? {
-  tasks.limit_waits(@timeout, () => {
-    var size: Size = 0, is_kept = true
-    _ = {
-      if not message.is_empty() { @input.add(message) }
-      @lines.next(() => {
-        var chunk = @output.next() else fail Fault { reason: "ended" }
-        size += chunk.size
-        is_kept = is_kept and may_keep_line(size, job)
-        if not is_kept { chunk.remove_range(0, chunk.find_or_end('\n')) }
-        @bytes_read += chunk.size
-        chunk
-      })
-    } catch e {
-      if e is Fault(fault) { fail fault }
-      if tasks.is_canceled() {
-        fail Fault { reason: client_protocol.timeout_reason(@timeout) }
-      }
+// Sends the request and reads its reply. Returns none if that was skipped to save memory.
+fn HelperProcess.exchange(edit self, request: Request) -> List<u8>? {
+  message = "{json.encode(request)}\n"
+  in_time(@timeout, () => {
+    @input.add(message)
 
-      fail Fault { reason: "failed: {e}" }
-    }
-
-    line: List<u8>? = if is_kept { copy @lines.line() } else { none }
-    if size > small_line_bytes { @free_buffer() }
-    line
+    // A large reply is covered by its passage's turn at memory, but only while the passage waits.
+    @output.read_line(is_wanted: () => Helpers.is_wanted(request.id))
   })
 }
 
-// The runtime holds only connections to the memory limit, so large lines could crowd them out, or
-// end the whole daemon. One is only kept if there's room to copy it, and its job still has a
-// passage, whose turn at memory covers it.
-fn may_keep_line(size: Size, job: Int?) -> Bool {
-  if size <= small_line_bytes { return true }
-  if job is some(id) and not Helpers.is_wanted(id) { return false }
-  runtime.reserve(size, is_lasting: false) is not none
-}
+// Talks to a helper within its time limit, and turns any failure into a Fault.
+fn in_time<T, E: Shown>(timeout: Duration, talk: fn() -> T fails E | helper_output.Ended) -> T {
+  tasks.limit_waits(timeout, () => talk() catch e {
+    if e is helper_output.Ended(_) { fail Fault { reason: "ended" } }
+    if tasks.is_canceled() {
+      fail Fault { reason: client_protocol.timeout_reason(timeout) }
+    }
 
-// A reader keeps the memory for its longest line, which other passages need.
-fn HelperProcess.free_buffer(edit self) {
-  if @has_read_ahead() { return }  // Then the process is about to be stopped.
-  @lines = streams.LineReader.new_fail_fast(max_line_bytes)
-  @bytes_read = 0
+    fail Fault { reason: "failed: {e}" }
+  })
 }
-
-fn HelperProcess.has_read_ahead(self) -> Bool { @bytes_read > @lines.at }
 
 // Returns how it ended, for the log.
 fn HelperProcess.stop(self) -> Text {
