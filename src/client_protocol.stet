@@ -12,6 +12,8 @@ pub const max_check_bytes = max_request_bytes + "check".size - "set".size
 pub type Request = set(Order) | check(Order) | status
 pub Request is Json { tag = :member("op") }
 
+pub fn Request.decode(line: [u8]) -> Request { json.decode_strict<Request>(line) }
+
 pub data Order { text: Text }
 
 // A check's reply has no `output`, of its own or in a piece.

@@ -1,22 +1,14 @@
 // Serves clients on the Unix socket, with the helpers running in the background.
 import cores
-import json
 import net
-import runtime
 import tasks
 import server/listener
 import ./client_protocol { HelperStatus, Reply, Request, Status, max_request_bytes, refusal }
 import ./dispatch
+import ./memory_turn
 import ./passage
 import ./roster { Helpers, Roster }
 import ./supervisor
-
-// The most output for a character that README.md promises room for.
-const output_per_character = 2048
-
-// A reply has the output in its pieces and again joined, and then both as JSON. One more is for the
-// room that those grow into.
-const copies_of_output = 5
 
 // Runs until SIGTERM or SIGINT. Returns false if it couldn't listen.
 pub fn serve(socket: Path, names: [Text], options: supervisor.Options) -> Bool {
@@ -41,51 +33,28 @@ pub fn serve(socket: Path, names: [Text], options: supervisor.Options) -> Bool {
 fn handle_connection(edit connection: listener.Connection, names: [Text], time_limit: Duration) {
   loop {
     connection.mark_idle()
-    line = connection.read_line(client_protocol.max_check_bytes)
-    if line.size > max_request_bytes and request_in(line) is not some(:check(_)) {
-      fail listener.EndReason.too_long
-    }
-
+    line = read_request_line(edit connection)
     connection.flush()  // An earlier reply shouldn't wait for this request's helpers.
-    wait_for_memory(edit connection, memory_for(line, names))
+    memory_turn.wait_for(edit connection, line, names)
     connection.send(answer(line, time_limit).line())
   }
 }
 
-// On an overloaded machine, the listener may take a pause for a deadlock, and give up after a
-// second or so in place of its usual 30. It only gives up sooner if the client has closed its
-// sending side.
-fn wait_for_memory(edit connection: listener.Connection, bytes: Int) {
-  began = Clock.monotonic()
-  loop {
-    tried_at = Clock.monotonic()
-    connection.reserve_memory(bytes) catch :full {
-      now = Clock.monotonic()
-      if now - tried_at >= 500ms and now - began < 29s { continue }
-      fail listener.EndReason.full
-    }
-
-    return
-  }
+// Only a check may be over the usual limit, so a line that's over it is decoded early to find out.
+// The line is returned, and not the request, since that isn't kept until its turn at memory.
+fn read_request_line(edit connection: listener.Connection) -> List<u8> {
+  line = connection.read_line(client_protocol.max_check_bytes)
+  if line.size > max_request_bytes and not is_check(line) { fail listener.EndReason.too_long }
+  line
 }
 
-fn request_in(line: [u8]) -> Request? {
-  json.decode_strict<Request>(line) catch _ { return none }
-}
-
-// As measured for the worst passage, in which every other character is unsupported, and each of
-// those says what every helper lacks, and with the largest output added. Most need far less, so a
-// request never waits for more than half of the limit. Nothing else is given room beside that much.
-fn memory_for(line: [u8], names: [Text]) -> Int {
-  per_character = 440 + names.sum(name => 170 + 3 * name.size)
-  to_set = if request_in(line) is some(:set(order)) { order.text.char_count() } else { 0 }
-  worst = line.utf8_lossy().char_count() * per_character
-    + to_set * output_per_character * copies_of_output
-  if runtime.read(:memory_limit) is some(limit) { min(worst, limit / 2) } else { worst }
+fn is_check(line: [u8]) -> Bool {
+  request = Request.decode(line) catch _ { return false }
+  request is :check(_)
 }
 
 fn answer(line: [u8], time_limit: Duration) -> Reply {
-  request = json.decode_strict<Request>(line) catch e { return refusal(:bad_request, "{e}") }
+  request = Request.decode(line) catch e { return refusal(:bad_request, "{e}") }
   tasks.limit_waits(time_limit, () => match request {
     :set(order) => set_passage(order.text)
     :check(order) => check_passage(order.text)
