@@ -113,7 +113,10 @@ pub fn check(passage: Passage) -> Typeset {
   Planned { offers, plan, unavailable } = take wait_for_plan(passage, History {})
   outputs: List<Text?> = List.filled(plan.size, none)
   left_out = list_unsupported(passage, plan, offers)
-  Typeset { ..assembly.assemble(offers, plan, outputs, left_out, unavailable), output: none }
+  reply = assembly.assemble(offers, plan, outputs, left_out, unavailable)
+
+  // An empty passage has no piece that lacks output, so it's assembled with the output "".
+  Typeset { ..reply, output: none }
 }
 
 // A plan, the helpers that it's for, and why the others weren't considered.
@@ -203,7 +206,7 @@ fn carry_out(
   outputs = set_pieces(passage, offers, plan)
   left_out = list_unsupported(passage, plan, offers)
   reply = assembly.assemble(offers, plan, outputs, left_out, unavailable)
-  prove reports(offers, plan, reply.pieces)
+  prove are_pieces_of(offers, plan, reply.pieces)
   prove reply.pieces.map(part => part.output) == outputs
   proof reply_keeps_the_rules(passage, offers, plan, reply.pieces)
   reply

@@ -7,7 +7,8 @@ proof fn reply_keeps_the_rules(
   plan: [Piece],
   parts: [SetPiece],
 ) {
-  require is_plan(passage, offers, plan) and reports(offers, plan, parts)
+  require is_plan(passage, offers, plan) and are_pieces_of(offers, plan, parts)
+  require fills(plan, parts.map(part => part.output))
   claim every part in parts { stands_alone(part.text) }
   claim is_whole_if_possible(passage, offers, parts)
   claim has_fewest_changes(passage, offers, parts)
@@ -46,7 +47,8 @@ proof fn same_places(
   parts: [SetPiece],
   count: Int,
 ) {
-  require 0 <= count <= plan.size and reports(offers, plan, parts)
+  require 0 <= count <= plan.size and are_pieces_of(offers, plan, parts)
+  require fills(plan, parts.map(part => part.output))
   require pieces.takes_units_in_order(plan, passage.units.size)
   require every piece in plan { pieces.is_whole_units(passage, piece) }
   claim without_output(parts[..count]) == unsupported.without_helper(passage, plan[..count])

@@ -12,27 +12,23 @@ spec fn had_setback(name: Text) -> Bool {
 spec fn is_carried_out(passage: Passage, offers: [Offer], parts: [SetPiece]) -> Bool {
   any plan: List<Piece> {
     is_plan(passage, offers, plan)
-      and reports(offers, plan, parts)
+      and are_pieces_of(offers, plan, parts)
+      and fills(plan, parts.map(part => part.output))
       and are_outputs_of(passage, offers, plan, parts.map(part => part.output))
   }
 }
 
-spec fn reports(offers: [Offer], plan: [Piece], parts: [SetPiece]) -> Bool {
+// Whether the parts are just this plan's pieces, with their helpers.
+spec fn are_pieces_of(offers: [Offer], plan: [Piece], parts: [SetPiece]) -> Bool {
   parts.size == plan.size and every at, piece in plan {
-    parts[at].text == piece.text
-      and parts[at].helper == assembly.helper_name(offers, piece.offer)
-      and (parts[at].output is none) == (piece.offer is none)
+    parts[at].text == piece.text and parts[at].helper == assembly.helper_name(offers, piece.offer)
   }
 }
 
-// Whether a reply has just this plan's pieces, with their helpers, and lists those that have none.
+// Whether a reply has this plan's pieces, and lists those that have no helper.
 spec fn shows(passage: Passage, offers: [Offer], plan: [Piece], reply: Typeset) -> Bool {
-  unsupported.places(reply.unsupported) == unsupported.without_helper(passage, plan)
-    and reply.pieces.size == plan.size
-    and every at, piece in plan {
-      reply.pieces[at].text == piece.text
-        and reply.pieces[at].helper == assembly.helper_name(offers, piece.offer)
-    }
+  are_pieces_of(offers, plan, reply.pieces)
+    and unsupported.places(reply.unsupported) == unsupported.without_helper(passage, plan)
 }
 
 spec fn is_whole_if_possible(passage: Passage, offers: [Offer], parts: [SetPiece]) -> Bool {
