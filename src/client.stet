@@ -7,6 +7,7 @@ import streams
 import system
 import ./client_protocol { HelperStatus, Order, Reply, Request, Typeset }
 import ./manuscript
+import ./unsupported
 
 pub const incomplete: u8 = 1
 pub const failed: u8 = 3
@@ -33,13 +34,12 @@ pub fn Connection.open(socket: Path) -> Connection {
 }
 
 pub fn Connection.ask(edit self, request: Request) -> Reply {
-  @socket.add("{json.encode(request)}\n") catch unsent {
-    // The daemon may have refused the request, and closed, before all of it had come.
-    if not (@socket.next_line(edit @lines) catch _ { false }) { fail unsent }
-    return json.decode<Reply>(@lines.line())
-  }
-
-  if not @socket.next_line(edit @lines) { fail error.other("the daemon didn't reply") }
+  // The daemon may refuse a request, and close, before all of it has come. So a failure to send
+  // only matters if there's no reply.
+  var unsent: error.Error? = none
+  @socket.add("{json.encode(request)}\n") catch e { unsent = e }
+  has_reply = @socket.next_line(edit @lines) catch e { fail unsent else e }
+  if not has_reply { fail unsent else error.other("the daemon didn't reply") }
   json.decode<Reply>(@lines.line())
 }
 
@@ -88,7 +88,7 @@ fn warn(typeset: Typeset) {
   for name, reason in typeset.unavailable { warn_of_helper(name, reason) }
   for place in typeset.unsupported {
     reason = place.reason(typeset.unavailable)
-    io.print_error("can't set {json.quote(place.text)} at byte {place.at}: {reason}")
+    io.print_error("{unsupported.cant_set(place.text)} at byte {place.at}: {reason}")
   }
 }
 

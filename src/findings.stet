@@ -1,15 +1,15 @@
 // The problems that the replies to a manuscript's lines add up to.
-import json
 import ./client_protocol { Refusal, Reply, Typeset }
 import ./manuscript { Line }
 import ./order_list { OrderList }
 import ./passage
+import ./unsupported
 
 // `text` is what couldn't be set, unless the whole line was refused.
 pub data Problem { line: Int, column: Int, text: Text? = none, reason: Text }
 
 pub fn Problem.describe(self) -> Text {
-  what = if @text is some(text) { "can't set {json.quote(text)}: " } else { "" }
+  what = if @text is some(text) { "{unsupported.cant_set(text)}: " } else { "" }
   "{@line}:{@column}: {what}{@reason}"
 }
 

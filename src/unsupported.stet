@@ -1,4 +1,5 @@
 // Explains why a piece was left out, so that someone can tell which font to add.
+import json
 import ./needs { Need }
 import ./passage { Passage, Unit }
 import ./pieces { Offer, Piece }
@@ -10,6 +11,8 @@ pub data Unsupported {
   missing: List<Text>,
   lacks: Map<Text, List<Text>>,  // what each helper would need
 }
+
+pub fn cant_set(text: Str) -> Text { "can't set {json.quote(text)}" }
 
 // `unavailable` has the helpers that weren't considered for this place's passage.
 pub fn Unsupported.reason(self, unavailable: Map<Text, Text>) -> Text {
