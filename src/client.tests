@@ -1,14 +1,13 @@
 import server/scenarios { CommandResult, run_command }
+import ./commands { run_client, run_set }
 import ./stage { with_daemon }
 
 with scenarios
 
-fn run_set(input: [u8]) -> CommandResult { run_command("set --socket set.sock", input: input) }
-
 test "set prints the output, or with --json the whole reply" {
   with_daemon("body names", _ => {
     expect run_set("山𠮷\n") == CommandResult { stdout: "[body 山][names 𠮷\n]" }
-    expect run_command("set --socket set.sock --json", input: "山").stdout.trim()
+    expect run_client("set --json", "山").stdout.trim()
       == `{"type":"set","output":"[body 山]",`
         + `"pieces":[{"text":"山","helper":"body","output":"[body 山]"}],`
         + `"unsupported":[],"unavailable":{}}`
@@ -92,8 +91,7 @@ test "no command's answer depends on whether the file was saved with a byte orde
 
   with_daemon("body names", _ => {
     for text in texts {
-      expect run_command("{command} --socket set.sock", input: concat(["\u{FEFF}", text]))
-        == run_command("{command} --socket set.sock", input: text)
+      expect run_client(command, concat(["\u{FEFF}", text])) == run_client(command, text)
     }
   })
 }
@@ -103,7 +101,7 @@ test "however a helper fails, only what nobody announced is said to be had by no
   habit = each("", "exits", "mute", "loads slowly", "refuses", "crashes", "hangs", "substitutes")
   command = each("set", "set --json", "set --manuscript", "set --manuscript --proof", "check")
   with_daemon("body names", [("{helper}.habit"[..], habit.bytes)], _ => {
-    result = run_command("{command} --socket set.sock", input: "山の毒と𠮷\n𠮷の𩸽\n川𩸽山")
+    result = run_client(command, "山の毒と𠮷\n𠮷の𩸽\n川𩸽山")
     if helper == "body" and habit == "hangs" and command.ends_with("--proof") {
       expect result.stderr.ends_with("line 3: body hung on three lines\n")
     } else {

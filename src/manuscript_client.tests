@@ -1,51 +1,34 @@
 import json
 import tasks
 import unix
-import server/scenarios { CommandResult, run_command, start_command, wait }
+import server/scenarios { CommandResult, start_command, wait }
+import ./commands {
+  draft, lacks_hokke, problems_in_draft, run_check, run_client, run_manuscript, run_proof, run_set,
+  start_client,
+}
 import ./stage { with_daemon }
 
 with scenarios
 
-fn run_set(input: [u8]) -> CommandResult {
-  run_command("set --manuscript --socket set.sock", input: input)
-}
-
-fn run_check(input: [u8]) -> CommandResult { run_command("check --socket set.sock", input: input) }
-
-const proof_command = "set --manuscript --proof --socket set.sock"
-
-fn run_proof(input: [u8]) -> CommandResult { run_command(proof_command, input: input) }
-
-const draft = "葛\u{E0101}の𩸽と𩸽\n山《やま\n\n𠮷田と𩸽《ほっけ》"
-const problems_in_draft = """
-  1:1: can't set "葛\u{E0101}": no helper has U+845B U+E0101
-  1:4: can't set "𩸽": no helper has U+29E3D
-  1:6: can't set "𩸽": no helper has U+29E3D
-  2:2: ruby needs a 》 on the same line, before any other notation
-  4:4: can't set "𩸽《ほっけ》": no helper has U+29E3D
-
-  """
-
 test "each line is set as it would be alone" {
   with_daemon("body names", _ => {
     text = "𠮷田《よしだ》さん\nありがとう\n"
-    expect run_set(text)
+    expect run_manuscript(text)
       == CommandResult { stdout: "[names (𠮷田:よしだ)さん\n][body ありがとう\n]" }
-    expect run_command("set --socket set.sock", input: text).stdout
-      == "[names (𠮷田:よしだ)さん\nありがとう\n]"
+    expect run_set(text).stdout == "[names (𠮷田:よしだ)さん\nありがとう\n]"
   })
 }
 
 test "every problem is reported by its line and column, and then nothing is printed" {
   with_daemon("body names", _ => {
-    expect run_set(draft) == CommandResult { exit_code: 1, stderr: problems_in_draft }
+    expect run_manuscript(draft) == CommandResult { exit_code: 1, stderr: problems_in_draft }
   })
 }
 
 test "an empty manuscript prints nothing" {
   with_daemon("body", _ => {
     empty = each("", "\u{FEFF}")
-    expect run_set(empty) == CommandResult {} and run_check(empty) == CommandResult {}
+    expect run_manuscript(empty) == CommandResult {} and run_check(empty) == CommandResult {}
   })
 }
 
@@ -58,15 +41,13 @@ test "an empty manuscript needs no daemon" {
     "check --json",
   )
   empty = each("", "\u{FEFF}")
-  stage.without_daemon(() => {
-    expect run_command("{command} --socket set.sock", input: empty) == CommandResult {}
-  })
+  stage.without_daemon(() => { expect run_client(command, empty) == CommandResult {} })
 }
 
 test "any other manuscript needs one, even if its only line is too long to send" {
   command = each("set --manuscript", "set --manuscript --proof", "check", "check --json")
   stage.without_daemon(() => {
-    result = run_command("{command} --socket set.sock", input: "x".repeat(1 << 20))
+    result = run_client(command, "x".repeat(1 << 20))
     expect result.exit_code == 3 and result.stdout == ""
     expect result.stderr.starts_with("whocanset: line 1: ") and result.stderr.lines().size == 1
   })
@@ -75,7 +56,7 @@ test "any other manuscript needs one, even if its only line is too long to send"
 test "a helper that declines a line spoils only that line" {
   with_daemon("body names", [("body.habit", "refuses")], _ => {
     expect run_check("山\n毒\n川\n") == CommandResult {}
-    expect run_set("山\n毒\n川\n") == CommandResult {
+    expect run_manuscript("山\n毒\n川\n") == CommandResult {
       exit_code: 1,
       stderr: "body was unavailable: refused: no thanks\n"
         + "2:1: can't set \"毒\": no available helper has U+6BD2\n",
@@ -85,7 +66,7 @@ test "a helper that declines a line spoils only that line" {
 
 test "a helper that's unavailable for several lines is named once" {
   with_daemon("body spare", [("body.habit", "refuses"), ("spare.fonts", "body")], _ => {
-    expect run_set("毒\n山\n毒") == CommandResult {
+    expect run_manuscript("毒\n山\n毒") == CommandResult {
       stdout: "[spare 毒\n][body 山\n][spare 毒]",
       stderr: "body was unavailable: refused: no thanks\n",
     }
@@ -95,14 +76,15 @@ test "a helper that's unavailable for several lines is named once" {
 test "a line that's tried again after a crash is neither lost nor repeated" {
   with_daemon("body", [("body.habit", "crashes")], _ => {
     scenarios.write_file("body.habit", "loads slowly")
-    expect run_set("山\n毒\n川") == CommandResult { stdout: "[body 山\n][body 毒\n][body 川]" }
+    expect run_manuscript("山\n毒\n川")
+      == CommandResult { stdout: "[body 山\n][body 毒\n][body 川]" }
   })
 }
 
 test "a manuscript that isn't UTF-8 is refused before any of it is set" {
   with_daemon("body names", daemon => {
     command = each("set --manuscript", "set --manuscript --proof", "check")
-    expect run_command("{command} --socket set.sock", input: concat(["山\n", [0xFF], "\n川\n"]))
+    expect run_client(command, concat(["山\n", [0xFF], "\n川\n"]))
       == CommandResult { exit_code: 3, stderr: "whocanset: line 2: the manuscript isn't UTF-8\n" }
     expect not daemon.stderr().contains("were sent")
   })
@@ -114,7 +96,7 @@ test "a daemon that gives up or is lost ends the manuscript at that line" {
     (unix.SignalKind.kill, "the daemon didn't reply"),
   )
   with_daemon("body", [("body.habit", "hangs")], daemon => {
-    command = start_command("set --manuscript --socket set.sock", piped_input: "山\n毒\n川\n".bytes)
+    command = start_client("set --manuscript", "山\n毒\n川\n")
     wait(5s)
     daemon.signal(signal)
     expect command.wait_for_exit(60s) == 3
@@ -135,7 +117,7 @@ test "input may arrive more slowly than the daemon would wait" {
 
 test "manuscripts that are set at once each get their own lines" {
   with_daemon("body names", _ => {
-    results = simulate(only: [], () => tasks.map_index(3, i => run_set("{i}\n𠮷{i}")))
+    results = simulate(only: [], () => tasks.map_index(3, i => run_manuscript("{i}\n𠮷{i}")))
     for i, result in results { expect result.stdout == "[body {i}\n][names 𠮷][body {i}]" }
   })
 }
@@ -154,7 +136,7 @@ test "a check says where to proofread, in the operator's order, and gives helper
 test "a check has the problems that setting has, in the same words" {
   with_daemon("body names", _ => {
     text = each(draft, "\u{7F}\u{85}\u{202E}\u{1B}\\\"\n山")
-    problems = run_set(text).stderr
+    problems = run_manuscript(text).stderr
     expect problems.starts_with("1:1: ") and run_check(text).exit_code == 1
     expect run_check(text).stdout.lines().filter(line => line[0].is_digit()) == problems.lines()
   })
@@ -168,7 +150,7 @@ test "a check waits for a helper that's starting" {
 
 test "a check that loses its daemon has the problems so far, and nothing else" {
   with_daemon("body names", [("names.habit", "loads slowly")], daemon => {
-    command = start_command("check --socket set.sock", piped_input: "山《》\n𩸽\n".bytes)
+    command = start_client("check", "山《》\n𩸽\n")
     wait(1s)
     daemon.signal(:kill)
     expect command.wait_for_exit(5s) == 3
@@ -258,14 +240,13 @@ test "a check with no problem still says why there's no order list, with or with
     reply = `{"type":"check","line":1,"pieces":[{"text":"山\n","helper":"body"}],"unsupported":[],`
       + `"unavailable":{"names":"announced a bad entry: \"zz\""}}`
     expect run_check("山\n") == CommandResult { stderr }
-    expect run_command("check --json --socket set.sock", input: "山\n")
-      == CommandResult { stdout: reply + "\n", stderr }
+    expect run_client("check --json", "山\n") == CommandResult { stdout: reply + "\n", stderr }
   })
 }
 
 test "--json has one reply for each line, with its number" {
   with_daemon("body names", _ => {
-    checked = run_command("check --json --socket set.sock", input: "山\n川《》")
+    checked = run_client("check --json", "山\n川《》")
     refused = `{"type":"error","line":2,"code":"bad_notation",`
       + `"message":"at byte 3: ruby can't be empty","at":3}`
     expect checked.exit_code == 1 and checked.stderr == ""
@@ -275,7 +256,7 @@ test "--json has one reply for each line, with its number" {
       refused,
     ]
 
-    typeset = run_command("set --manuscript --json --socket set.sock", input: "山\n川《》")
+    typeset = run_client("set --manuscript --json", "山\n川《》")
     expect typeset.exit_code == 1 and typeset.stderr == "2:2: ruby can't be empty\n"
     expect typeset.stdout.lines() == [
       `{"type":"set","line":1,"output":"[body 山\n]",`
@@ -290,7 +271,7 @@ test "--json prints nothing but replies, and exits as it would without" {
   with_daemon("body names", _ => {
     command = each("set --manuscript", "check")
     (text, exit_code, count) = each(("", 0, 0), ("𠮷\n山\n", 0, 2), (draft, 1, 4))
-    result = run_command("{command} --json --socket set.sock", input: text)
+    result = run_client("{command} --json", text)
     expect result.exit_code == exit_code and result.stdout.lines().size == count
     for at, reply in result.stdout.lines() { expect json.parse(reply).at("line").int() == at + 1 }
   })
@@ -298,8 +279,7 @@ test "--json prints nothing but replies, and exits as it would without" {
 
 test "--json ends with the reply that ended the manuscript" {
   with_daemon("body", [("body.habit", "hangs")], daemon => {
-    command =
-      start_command("set --manuscript --json --socket set.sock", piped_input: "山\n毒\n川".bytes)
+    command = start_client("set --manuscript --json", "山\n毒\n川")
     wait(5s)
     daemon.signal(:term)
     expect command.wait_for_exit(60s) == 3
@@ -307,8 +287,6 @@ test "--json ends with the reply that ended the manuscript" {
     expect last.starts_with(`{"type":"error","line":2,"code":"gave_up",`)
   })
 }
-
-fn lacks_hokke(place: Str) -> Text { "{place}: can't set \"𩸽\": no helper has U+29E3D\n" }
 
 test "a proof has a mark for each missing character, and the problems that setting has" {
   (text, stdout, stderr) = each(
@@ -327,14 +305,14 @@ test "a proof has a mark for each missing character, and the problems that setti
   )
   with_daemon("body names", _ => {
     expect run_proof(text) == CommandResult { stdout, stderr }
-    expect run_set(text) == CommandResult { exit_code: 1, stderr }
+    expect run_manuscript(text) == CommandResult { exit_code: 1, stderr }
   })
 }
 
 test "a manuscript with no problem has its ordinary output as its proof" {
   with_daemon("body names", _ => {
     text = each("𠮷田《よしだ》さん\nありがとう\n", "", "\u{FEFF}〓")
-    expect run_proof(text) == CommandResult { stdout: run_set(text).stdout }
+    expect run_proof(text) == CommandResult { stdout: run_manuscript(text).stdout }
   })
 }
 
@@ -360,7 +338,7 @@ test "marks cure nothing else, and the lines that still can't be set are listed"
     text = "𩸽\n" + line
     expect run_proof(text) == CommandResult {
       exit_code: 1,
-      stderr: run_set(text).stderr + with_marks + "no proof: line 2\n",
+      stderr: run_manuscript(text).stderr + with_marks + "no proof: line 2\n",
     }
   })
 }
@@ -467,9 +445,9 @@ test "a proof tells all that setting its marked lines by hand would, and names n
   first_line = each("川\n", "毒\n")
   with_daemon(helpers, [("body.habit", habit.bytes), ("spare.fonts", "body")], _ => {
     text = first_line + "𩸽の山\n山\n𩸽とabc"
-    var expected = run_set(text).stderr
+    var expected = run_manuscript(text).stderr
     wait(5s)  // Each command should begin with the helpers ready.
-    for line in run_set("\n〓の山\n\n〓とabc").stderr.lines() {
+    for line in run_manuscript("\n〓の山\n\n〓とabc").stderr.lines() {
       if line.cut_text("\": ") is (place, some(reason)) {
         expected.add("{place.cut(':').0}: with marks: {reason}\n")
       } else if not expected.lines().has(line) {
@@ -499,7 +477,7 @@ test "a daemon that gives up or is lost ends a proof at that line, with or witho
   )
   (text, line) = each(("山\n𩸽\n毒\n川", 3), ("山\n𩸽\n川", 2))
   with_daemon("body", [("body.habit", "hangs")], daemon => {
-    command = start_command(proof_command, piped_input: text.bytes)
+    command = start_client("set --manuscript --proof", text)
     wait(5s)
     daemon.signal(signal)
     expect command.wait_for_exit(60s) == 3 and command.stdout() == ""
@@ -509,7 +487,7 @@ test "a daemon that gives up or is lost ends a proof at that line, with or witho
 
 test "what the marked lines ran into is told before a message that ends the proof" {
   with_daemon("body", [("body.habit", "hangs")], daemon => {
-    command = start_command(proof_command, piped_input: "山\n𩸽\n𩸽".bytes)
+    command = start_client("set --manuscript --proof", "山\n𩸽\n𩸽")
     wait(75s)
     daemon.signal(:kill)
     expect command.wait_for_exit(5s) == 3 and command.stdout() == ""
@@ -532,14 +510,14 @@ test "proofs that are set at once each get their own lines" {
 test "--proof needs --manuscript, and can't have --json" {
   with_daemon("body", _ => {
     command = each("set --proof", "set --manuscript --proof --json", "check --proof")
-    result = run_command("{command} --socket set.sock", input: "山")
+    result = run_client(command, "山")
     expect result.exit_code == 2 and result.stdout == ""
   })
 }
 
 test "characters that an unavailable helper owns aren't said to be missing" {
   with_daemon("body names", [("body.habit", "refuses")], _ => {
-    expect run_set("山の毒\n𩸽\n") == CommandResult {
+    expect run_manuscript("山の毒\n𩸽\n") == CommandResult {
       exit_code: 1,
       stderr: """
         body was unavailable: refused: no thanks
@@ -550,7 +528,7 @@ test "characters that an unavailable helper owns aren't said to be missing" {
         """,
     }
 
-    expect run_command("set --socket set.sock", input: "山の毒").stderr == """
+    expect run_set("山の毒").stderr == """
       body was unavailable: refused: no thanks
       can't set "山" at byte 0: no available helper has U+5C71
       can't set "毒" at byte 6: no available helper has U+6BD2
@@ -567,20 +545,20 @@ const body_hung = "body was unavailable: took over 30s\n"
 
 test "a manuscript stops at the third line that a helper hung on" {
   with_daemon("body", [("body.habit", "hangs")], daemon => {
-    expect run_set("毒\n山\n毒\n山\n毒\n毒川\n") == CommandResult {
+    expect run_manuscript("毒\n山\n毒\n山\n毒\n毒川\n") == CommandResult {
       exit_code: 3,
       stderr: body_hung + left_unset([1, 3, 5]) + "whocanset: line 5: body hung on three lines\n",
     }
 
     expect not daemon.stderr().contains("川")
-    expect run_set("毒\n山\n毒\n山\n")
+    expect run_manuscript("毒\n山\n毒\n山\n")
       == CommandResult { exit_code: 1, stderr: body_hung + left_unset([1, 3]) }
   })
 }
 
 test "--json ends with the reply to the third line that a helper hung on" {
   with_daemon("body", [("body.habit", "hangs")], _ => {
-    result = run_command("set --manuscript --json --socket set.sock", input: "毒\n".repeat(4))
+    result = run_client("set --manuscript --json", "毒\n".repeat(4))
     expect result.exit_code == 3 and result.stderr.ends_with("line 3: body hung on three lines\n")
     [_, _, last] = result.stdout.lines() else panic("three lines were answered")
     expect last
@@ -606,7 +584,7 @@ test "a proof's marked lines count toward the three" {
 
 test "a line doesn't count if the helper hung on its first try, and crashed on its second" {
   with_daemon("--timeout 1s body", [("body.habit", "hangs, then crashes")], _ => {
-    expect run_set("毒\n".repeat(4)) == CommandResult {
+    expect run_manuscript("毒\n".repeat(4)) == CommandResult {
       exit_code: 1,
       stderr: "body was unavailable: ended\n" + left_unset([1, 2, 3, 4]),
     }
@@ -615,7 +593,7 @@ test "a line doesn't count if the helper hung on its first try, and crashed on i
 
 test "a line counts if the helper crashed on its first try, and hung on its second" {
   with_daemon("--timeout 1s body", [("body.habit", "crashes, then hangs")], _ => {
-    expect run_set("毒\n".repeat(4)) == CommandResult {
+    expect run_manuscript("毒\n".repeat(4)) == CommandResult {
       exit_code: 3,
       stderr: "body was unavailable: took over 1s\n"
         + left_unset([1, 2, 3])
@@ -642,7 +620,7 @@ test "no helper stalls more than three of a book's unset lines, and nothing else
   set_time_limit(120s)
   habits = [("body.habit", "hangs on 毒城".bytes), ("names.habit", "hangs on 𠮷".bytes)]
   with_daemon("body names", habits, _ => {
-    result = run_set(book.map(line => line.text).join("\n"))
+    result = run_manuscript(book.map(line => line.text).join("\n"))
     for count in 1..=book.size {
       body = book[..count].sum(line => line.against_body)
       names = book[..count].sum(line => line.against_names)
@@ -663,7 +641,7 @@ test "a helper that crashes, declines or never announces itself hasn't hung on a
   habit = each("crashes", "babbles", "refuses", "substitutes", "exits", "mute")
   command = each("set --manuscript", "set --manuscript --proof", "check")
   with_daemon("body", [("body.habit", habit.bytes)], _ => {
-    result = run_command("{command} --socket set.sock", input: "毒\n𩸽\n".repeat(4))
+    result = run_client(command, "毒\n𩸽\n".repeat(4))
     expect result.exit_code == 1 and not result.stderr.contains("hung")
   })
 }

@@ -1,4 +1,5 @@
-import server/scenarios { CommandResult, run_command, wait, write_file }
+import server/scenarios { CommandResult, wait, write_file }
+import ./commands { run_manuscript }
 import ./stage { states, with_daemon }
 
 with scenarios
@@ -67,7 +68,7 @@ test "whatever follows a helper's line is noticed before the helper is sent anyt
 
 test "a large reply is used, and a line that follows it in the same write is still noticed" {
   with_daemon("body", [("body.habit", "overflows")], daemon => {
-    expect run_command("set --manuscript --socket set.sock", input: "毒\n山\n")
+    expect run_manuscript("毒\n山\n")
       == CommandResult { stdout: "x".repeat(100_000) + "[body 山\n]" }
     expect daemon.stderr().contains("helper body: wrote without being asked")
     expect daemon.stderr().count("helper body: ready") == 2
