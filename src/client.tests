@@ -14,6 +14,13 @@ test "set prints the output, or with --json the whole reply" {
   })
 }
 
+test "set takes all of its input as one passage, however many lines it has" {
+  with_daemon("body names", _ => {
+    expect run_set("𠮷田《よしだ》さん\nありがとう\n").stdout
+      == "[names (𠮷田:よしだ)さん\nありがとう\n]"
+  })
+}
+
 test "set prints no output if anything is unsupported, and says what is" {
   with_daemon("body names", _ => {
     expect run_set("𩸽と𠮷野《よしの》") == CommandResult {
@@ -52,6 +59,17 @@ test "with every helper down, nothing is set" {
       exit_code: 1,
       stderr: "body was unavailable: ended\ncan't set \"あ\" at byte 0: no helper is available\n",
     }
+  })
+}
+
+test "characters that an unavailable helper owns aren't said to be missing" {
+  with_daemon("body names", [("body.habit", "refuses")], _ => {
+    expect run_set("山の毒").stderr == """
+      body was unavailable: refused: no thanks
+      can't set "山" at byte 0: no available helper has U+5C71
+      can't set "毒" at byte 6: no available helper has U+6BD2
+
+      """
   })
 }
 

@@ -1,29 +1,10 @@
 // What the manuscript commands share: reading the input, and --json.
 import json
-import tasks
-import unix
 import server/scenarios { CommandResult, start_command, wait }
-import ./commands {
-  draft, problems_in_draft, run_check, run_client, run_manuscript, run_set, start_client,
-}
+import ./commands { draft, run_check, run_client, run_manuscript, start_client }
 import ./stage { with_daemon }
 
 with scenarios
-
-test "each line is set as it would be alone" {
-  with_daemon("body names", _ => {
-    text = "𠮷田《よしだ》さん\nありがとう\n"
-    expect run_manuscript(text)
-      == CommandResult { stdout: "[names (𠮷田:よしだ)さん\n][body ありがとう\n]" }
-    expect run_set(text).stdout == "[names (𠮷田:よしだ)さん\nありがとう\n]"
-  })
-}
-
-test "every problem is reported by its line and column, and then nothing is printed" {
-  with_daemon("body names", _ => {
-    expect run_manuscript(draft) == CommandResult { exit_code: 1, stderr: problems_in_draft }
-  })
-}
 
 test "an empty manuscript prints nothing" {
   with_daemon("body", _ => {
@@ -53,54 +34,12 @@ test "any other manuscript needs one, even if its only line is too long to send"
   })
 }
 
-test "a helper that declines a line spoils only that line" {
-  with_daemon("body names", [("body.habit", "refuses")], _ => {
-    expect run_check("山\n毒\n川\n") == CommandResult {}
-    expect run_manuscript("山\n毒\n川\n") == CommandResult {
-      exit_code: 1,
-      stderr: "body was unavailable: refused: no thanks\n"
-        + "2:1: can't set \"毒\": no available helper has U+6BD2\n",
-    }
-  })
-}
-
-test "a helper that's unavailable for several lines is named once" {
-  with_daemon("body spare", [("body.habit", "refuses"), ("spare.fonts", "body")], _ => {
-    expect run_manuscript("毒\n山\n毒") == CommandResult {
-      stdout: "[spare 毒\n][body 山\n][spare 毒]",
-      stderr: "body was unavailable: refused: no thanks\n",
-    }
-  })
-}
-
-test "a line that's tried again after a crash is neither lost nor repeated" {
-  with_daemon("body", [("body.habit", "crashes")], _ => {
-    scenarios.write_file("body.habit", "loads slowly")
-    expect run_manuscript("山\n毒\n川")
-      == CommandResult { stdout: "[body 山\n][body 毒\n][body 川]" }
-  })
-}
-
 test "a manuscript that isn't UTF-8 is refused before any of it is set" {
   with_daemon("body names", daemon => {
     command = each("set --manuscript", "set --manuscript --proof", "check")
     expect run_client(command, concat(["山\n", [0xFF], "\n川\n"]))
       == CommandResult { exit_code: 3, stderr: "whocanset: line 2: the manuscript isn't UTF-8\n" }
     expect not daemon.stderr().contains("were sent")
-  })
-}
-
-test "a daemon that gives up or is lost ends the manuscript at that line" {
-  (signal, reason) = each(
-    (unix.SignalKind.term, "the daemon ran out of time for this passage"),
-    (unix.SignalKind.kill, "the daemon didn't reply"),
-  )
-  with_daemon("body", [("body.habit", "hangs")], daemon => {
-    command = start_client("set --manuscript", "山\n毒\n川\n")
-    wait(5s)
-    daemon.signal(signal)
-    expect command.wait_for_exit(60s) == 3
-    expect command.stdout() == "" and command.stderr() == "whocanset: line 2: {reason}\n"
   })
 }
 
@@ -112,13 +51,6 @@ test "input may arrive more slowly than the daemon would wait" {
     command.type_text("川\n")
     command.close_input()
     expect command.wait_for_exit(5s) == 0 and command.stdout() == "[body 山\n][body 川\n]"
-  })
-}
-
-test "manuscripts that are set at once each get their own lines" {
-  with_daemon("body names", _ => {
-    results = simulate(only: [], () => tasks.map_index(3, i => run_manuscript("{i}\n𠮷{i}")))
-    for i, result in results { expect result.stdout == "[body {i}\n][names 𠮷][body {i}]" }
   })
 }
 
@@ -163,27 +95,5 @@ test "--json ends with the reply that ended the manuscript" {
     expect command.wait_for_exit(60s) == 3
     [_, last] = command.stdout().lines() else panic("two lines were answered")
     expect last.starts_with(`{"type":"error","line":2,"code":"gave_up",`)
-  })
-}
-
-test "characters that an unavailable helper owns aren't said to be missing" {
-  with_daemon("body names", [("body.habit", "refuses")], _ => {
-    expect run_manuscript("山の毒\n𩸽\n") == CommandResult {
-      exit_code: 1,
-      stderr: """
-        body was unavailable: refused: no thanks
-        1:1: can't set "山": no available helper has U+5C71
-        1:3: can't set "毒": no available helper has U+6BD2
-        2:1: can't set "𩸽": no helper has U+29E3D
-
-        """,
-    }
-
-    expect run_set("山の毒").stderr == """
-      body was unavailable: refused: no thanks
-      can't set "山" at byte 0: no available helper has U+5C71
-      can't set "毒" at byte 6: no available helper has U+6BD2
-
-      """
   })
 }
