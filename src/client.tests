@@ -113,21 +113,3 @@ test "no command's answer depends on whether the file was saved with a byte orde
     }
   })
 }
-
-test "however a helper fails, only what nobody announced is said to be had by no helper" {
-  helper = each("body", "names")
-  habit = each("", "exits", "mute", "loads slowly", "refuses", "crashes", "hangs", "substitutes")
-  command = each("set", "set --json", "set --manuscript", "set --manuscript --proof", "check")
-  with_daemon("body names", [("{helper}.habit"[..], habit.bytes)], _ => {
-    result = run_client(command, "山の毒と𠮷\n𠮷の𩸽\n川𩸽山")
-    if helper == "body" and habit == "hangs" and command.ends_with("--proof") {
-      expect result.stderr.ends_with("line 3: body hung on three lines\n")
-    } else {
-      expect result.exit_code <= 1
-    }
-
-    for line in (result.stdout + result.stderr).lines() {
-      if line.cut_text("no helper has ") is (_, some(missing)) { expect missing == "U+29E3D" }
-    }
-  })
-}

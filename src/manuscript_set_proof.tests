@@ -7,6 +7,38 @@ import ./stage { with_daemon }
 
 with scenarios
 
+// Returns what a manuscript and then its marked lines would be told if each were set by hand, in a
+// proof's words, and what its proof is really told. `habit` is body's.
+fn told_by_hand_and_by_proof(helpers: Str, habit: Str, first_line: Str) -> (Text, Text) {
+  var by_hand = "", by_proof = ""
+  with_daemon(helpers, [("body.habit", habit.bytes), ("spare.fonts", "body")], _ => {
+    text = first_line + "𩸽の山\n山\n𩸽とabc"
+    by_hand = run_manuscript(text).stderr
+    wait(5s)  // Each command should begin with the helpers ready.
+    for line in run_manuscript("\n〓の山\n\n〓とabc").stderr.lines() {
+      if line.cut_text("\": ") is (place, some(reason)) {
+        by_hand.add("{place.cut(':').0}: with marks: {reason}\n")
+      } else if not by_hand.lines().has(line) {
+        by_hand.add("{line}\n")
+      }
+    }
+
+    wait(5s)
+    by_proof = run_proof(text).stderr
+  })
+
+  (by_hand, by_proof)
+}
+
+// `no proof` has to follow just these reasons, and they have to cover each line that it lists.
+fn expect_no_proof(stderr: Str, reasons: Str) {
+  (told, some(unset)) = stderr.cut_text("no proof: ") else panic("abc is unset")
+  expect told == reasons
+  for number in unset.trim().words().list()[1..] {
+    expect told.lines().any(line => line.starts_with("{number.trim_suffix(",")}:"))
+  }
+}
+
 test "a proof has a mark for each missing character, and the problems that setting has" {
   (text, stdout, stderr) = each(
     ("𩸽を焼く\nありがとう\n", "[body 〓を焼く\n][body ありがとう\n]", lacks_hokke("1:1")),
@@ -174,34 +206,24 @@ test "another helper may take over a marked line, and the first is named" {
 }
 
 test "a proof tells all that setting its marked lines by hand would, and names no helper twice" {
-  habit = each("", "refuses", "crashes", "hangs", "substitutes", "miscounts")
+  habit = each("", "refuses", "crashes", "substitutes", "miscounts")
   helpers = each("body", "body names", "body spare")
-  first_line = each("川\n", "毒\n")
-  with_daemon(helpers, [("body.habit", habit.bytes), ("spare.fonts", "body")], _ => {
-    text = first_line + "𩸽の山\n山\n𩸽とabc"
-    var expected = run_manuscript(text).stderr
-    wait(5s)  // Each command should begin with the helpers ready.
-    for line in run_manuscript("\n〓の山\n\n〓とabc").stderr.lines() {
-      if line.cut_text("\": ") is (place, some(reason)) {
-        expected.add("{place.cut(':').0}: with marks: {reason}\n")
-      } else if not expected.lines().has(line) {
-        expected.add("{line}\n")
-      }
-    }
+  (by_hand, stderr) = told_by_hand_and_by_proof(helpers, habit, first_line: each("川\n", "毒\n"))
+  expect_no_proof(stderr, reasons: by_hand)
+}
 
-    wait(5s)
-    stderr = run_proof(text).stderr
-    if habit == "hangs" and first_line == "毒\n" and helpers != "body spare" {
-      expect stderr == expected + "whocanset: line 4: body hung on three lines\n"
-      return
-    }
+// Body hangs on both marked lines. That makes three if it also hangs on 毒, and no spare takes
+// over.
+test "it tells as much if a helper hangs, but leaves fewer than three lines unset" {
+  (helpers, first_line) =
+    each(("body", "川\n"), ("body names", "川\n"), ("body spare", "川\n"), ("body spare", "毒\n"))
+  (by_hand, stderr) = told_by_hand_and_by_proof(helpers, "hangs", first_line)
+  expect_no_proof(stderr, reasons: by_hand)
+}
 
-    (told, some(unset)) = stderr.cut_text("no proof: ") else panic("abc is unset")
-    expect told == expected
-    for number in unset.trim().words().list()[1..] {
-      expect told.lines().any(line => line.starts_with("{number.trim_suffix(",")}:"))
-    }
-  })
+test "and it tells as much before it stops, if its last marked line is the third" {
+  (by_hand, stderr) = told_by_hand_and_by_proof(each("body", "body names"), "hangs", "毒\n")
+  expect stderr == by_hand + "whocanset: line 4: body hung on three lines\n"
 }
 
 test "a daemon that gives up or is lost ends a proof at that line, with or without its marks" {
