@@ -1,29 +1,40 @@
 #!/bin/sh
-# The examples in README.md.
+# Runs each command that README.md shows after a `$`, and expects it to print just what's shown.
 set -e
-"$PROGRAM" serve --socket set.sock --run "$(dirname "$0")/../demo/helper" body names > started &
+project=$(dirname "$0")/..
+mkdir tmp
+ln -s "$PROGRAM" tmp/main
+
+tmp/main serve --socket tmp/set.sock --run "$project/demo/helper" body names > /dev/null &
 daemon=$!
 trap 'kill $daemon; wait $daemon' EXIT
 for _ in $(seq 300); do
-  if grep -q listening started; then break; fi
+  if [ "$(tmp/main status --socket tmp/set.sock 2> /dev/null | grep -c ready)" = 2 ]; then break; fi
   sleep 0.1
 done
 
-printf '「𠮷田《よしだ》さん」' | "$PROGRAM" set --socket set.sock > html
-test "$(cat html)" = '<span class="body">「</span><span class="names"><ruby>𠮷田<rt>よしだ</rt></ruby>さん</span><span class="body">」</span>'
+# An example is indented, and runs from a `$` to the next blank line.
+sed -n '/^    \$ /,/^$/s/^    //p' "$project/README.md" > shown
+sed -n 's/^\$ //p' shown | while IFS= read -r command; do
+  code=0
+  sh -c "$command" < /dev/null > output 2> errors || code=$?
+  printf '$ %s\n' "$command" >> printed
+  awk 1 errors output >> printed  # This ends the last line, if the command didn't.
 
-code=0
-printf '𩸽を焼く' | "$PROGRAM" set --socket set.sock 2> errors || code=$?
-test $code = 1
-test "$(cat errors)" = "can't set \"𩸽\" at byte 0: no helper has U+29E3D"
+  name=$(printf '%s\n' "$command" | sed -n 's/.*tmp\/main \(.*\) --socket.*/\1/p')
+  echo "${name:-edit}: exit $code, $(awk 'END { print NR }' errors) lines of errors" >> endings
+done
+diff shown printed
 
-code=0
-printf '𩸽と𩸽\n山《やま\n𠮷田\n' | "$PROGRAM" check --socket set.sock > report || code=$?
-test $code = 1
-diff - report <<'END'
-1:1: can't set "𩸽": no helper has U+29E3D
-1:3: can't set "𩸽": no helper has U+29E3D
-2:2: ruby needs a 》 on the same line, before any other notation
-missing "𩸽" U+29E3D: 2, on line 1
-names: line 3
+# The page doesn't show exit codes, or which lines went to standard error.
+diff - endings <<'END'
+status: exit 0, 0 lines of errors
+edit: exit 0, 0 lines of errors
+check: exit 1, 0 lines of errors
+edit: exit 0, 0 lines of errors
+set --manuscript --proof: exit 0, 2 lines of errors
+edit: exit 0, 0 lines of errors
+set --manuscript: exit 0, 0 lines of errors
+set: exit 0, 0 lines of errors
+set: exit 1, 1 lines of errors
 END
