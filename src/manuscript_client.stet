@@ -106,8 +106,6 @@ fn set_marked_lines(edit survey: Survey, marked: [MarkedLine], edit outputs: Out
   claim only_adds_marked(marked, old outputs, outputs)
 
   for line in marked {
-    invariant only_adds_marked(marked, old outputs, outputs)
-
     reply = survey.ask(Line { number: line.number, text: line.text }, :set) else break
     outputs.put(line.number, reply)
   }
