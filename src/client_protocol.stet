@@ -81,6 +81,6 @@ pub fn Reply.line(self) -> Text {
 // The reply to one of a manuscript's lines, as `--json` prints it.
 data NumberedReply is Json { reply: format.Flat<Reply>, line: Int }
 
-pub fn Reply.numbered_line(self, line: Int) -> Text {
+pub fn Reply.numbered_line(take self, line: Int) -> Text {
   json.encode(NumberedReply { reply: format.Flat(self), line }) + "\n"
 }
