@@ -7,7 +7,7 @@ PASSAGE = "山" * 300_000
 
 
 def is_set(passage):
-    """Whether it was set. If it wasn't, the client has to have been told that the daemon is busy."""
+    """Whether it was set. If it wasn't, the client has to be told that the daemon is busy."""
     code, output, errors = run(SET, passage)
     if code == 0:
         assert output == passage
